@@ -1,0 +1,84 @@
+// The camera, and how it maps the table onto a phone's screen.
+import json { Json }
+import ./space { FinePoint, Point }
+
+pub type Height = Int where 50 <= it <= 1500, "must be 5 to 150 cm"
+pub type Distance = Int where 100 <= it <= 2500, "must be 10 to 250 cm"
+pub type Tilt = Int where 0 <= it <= 70, "must be 0 to 70 degrees"
+pub type Lens = Int where 13 <= it <= 120, "must be 13 to 120 mm"
+
+// The camera stands in line with the middle of the table. Its height is above the tabletop, its
+// distance is from the front edge, its tilt is downward, and its lens is a 35 mm equivalent.
+pub data Camera is Json { height: Height, distance: Distance, tilt: Tilt, lens: Lens }
+
+pub type Side = Int where 1 <= it <= 9999
+
+// The proportions of a screen, such as its size in pixels. It's upright or square.
+pub data Shape is Json { width: Side, height: Side }
+  where width <= height <= 3 * width, "must be 1 to 3 times as tall as it's wide"
+
+// Places on a screen are in thousandths of its width and height, from its top left corner.
+pub const screen_size = 1000
+pub const screen_middle = 500
+
+// The stream is an upright 9:16 picture, whose height matches the long side of 35 mm film.
+const film_height = 36.0
+const film_width = 20.25
+
+// Sines and cosines are kept in thousandths, so that everything after them is exact.
+pub const unit = 1000
+
+// A zoom is how many thousandths of the screen something takes if it's as large as it's far away.
+pub data Projection { eye: Point, sine: Int, cosine: Int, zoom_x: Int, zoom_y: Int }
+  where zoom_x > 0 and zoom_y > 0
+
+pub fn Camera.eye(self, table_width: Int) -> Point {
+  Point { x: table_width / 2, y: -@distance, z: @height }
+}
+
+// The stream fills the screen, so a narrower phone loses its sides and a wider one its ends.
+pub fn Camera.projection(self, table_width: Int, shape: Shape) -> Projection {
+  ratio = F64(shape.width) / F64(shape.height)
+  shown_width = min(film_width, film_height * ratio)
+  tilt = F64(@tilt).to_radians()
+  Projection {
+    eye: @eye(table_width),
+    sine: rounded(tilt.sin() * F64(unit)),
+    cosine: rounded(tilt.cos() * F64(unit)),
+    zoom_x: rounded(F64(screen_size * @lens) / shown_width),
+    zoom_y: rounded(F64(screen_size * @lens) * ratio / shown_width),
+  }
+}
+
+fn rounded(number: F64) -> Int {
+  number.round().to_int() else panic("a camera's numbers are small")
+}
+
+// A point as the camera has it. It's drawn `rightward / depth` to the right of the screen's middle
+// and `downward / depth` below it, and it's behind the camera if its depth isn't more than 0.
+pub data Seen { rightward: Int, downward: Int, depth: Int }
+pub spec data FineSeen { rightward: Int, downward: Int, depth: Int }
+
+pub fn Projection.see(self, point: Point) -> Seen {
+  spec exact = @see_fine(FinePoint { x: point.x, y: point.y, z: point.z, under: 1 })
+  claim result.rightward == exact.rightward and result.downward == exact.downward
+  claim result.depth == exact.depth
+
+  (x, y, z) = (point.x - @eye.x, point.y - @eye.y, point.z - @eye.z)
+  Seen {
+    rightward: @zoom_x * unit * x,
+    downward: -@zoom_y * (y * @sine + z * @cosine),
+    depth: y * @cosine - z * @sine,
+  }
+}
+
+pub spec fn Projection.see_fine(self, point: FinePoint) -> FineSeen {
+  x = point.x - @eye.x * point.under
+  y = point.y - @eye.y * point.under
+  z = point.z - @eye.z * point.under
+  FineSeen {
+    rightward: @zoom_x * unit * x,
+    downward: -@zoom_y * (y * @sine + z * @cosine),
+    depth: y * @cosine - z * @sine,
+  }
+}
