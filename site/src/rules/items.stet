@@ -1,0 +1,52 @@
+// The things that go on the table. Each is measured as a box, in millimeters.
+import json { Json }
+
+pub type Id = Int
+pub type Length = Int where 10 <= it <= 600, "must be 1 to 60 cm"
+pub type Lift = Int where 0 <= it <= 590, "must be 0 to 59 cm"
+
+pub data Dimensions is Json { width: Length, depth: Length, height: Length }
+
+// A label is centered on the front of its product, and starts `lift` above the product's base.
+pub data Label is Json { width: Length, height: Length, lift: Lift }
+
+pub type Kind = product(Label) | riser
+pub Kind is Json
+
+pub type Color = jade | crimson | amber | indigo | rose | teal | plum | slate | wood
+pub Color is Json
+
+pub data Item is Json { name: Text, size: Dimensions, color: Color, kind: Kind }
+  where has_room(size, kind), "has a label that's larger than its front"
+
+fn has_room(size: Dimensions, kind: Kind) -> Bool {
+  :product(label) = kind else return true
+  label.width <= size.width and label.lift + label.height <= size.height
+}
+
+pub fn Item.is_riser(self) -> Bool { @kind is :riser }
+
+pub fn Item.label(self) -> Label? {
+  if @kind is :product(label) { label } else { none }
+}
+
+// The label shrinks or slides down if it has to.
+pub fn Item.resized(self, size: Dimensions) -> Item {
+  claim result.size == size and result.is_riser() == @is_riser()
+
+  label = @label() else return Item { ..self, size }
+  Item { ..self, size, kind: :product(label.fitted_to(size)) }
+}
+
+// Gives a product the nearest label to this one that fits on it.
+pub fn Item.relabeled(self, label: Label) -> Item {
+  if @is_riser() { self } else { Item { ..self, kind: :product(label.fitted_to(@size)) } }
+}
+
+fn Label.fitted_to(self, size: Dimensions) -> Label {
+  claim has_room(size, :product(result))
+  claim if has_room(size, :product(self)) { result == self }
+
+  height = min(@height, size.height)
+  Label { width: min(@width, size.width), height, lift: min(@lift, size.height - height) }
+}

@@ -1,0 +1,55 @@
+// Finds room for things. This only proposes spots, and a Stage decides whether they'll do.
+import ./items { Id, Item }
+import ./stage { Piece, Spot, Stage, Table }
+
+// Puts an item as near to `wish` as it can go. It's none if there's no room anywhere.
+pub fn place(stage: Stage, id: Id, item: Item, wish: Spot) -> Stage? {
+  if put(stage, id, item, wish) is some(after) { return after }
+  for spot in snug_spots(stage.without(id), item, wish) {
+    if put(stage, id, item, spot) is some(after) { return after }
+  }
+
+  none
+}
+
+fn put(stage: Stage, id: Id, item: Item, spot: Spot) -> Stage? {
+  if stage.pieces.has(id) { return stage.slid(id, spot) }
+  var after = stage
+  if after.add(id, Piece { item, spot }) { after } else { none }
+}
+
+// The nearest free spot is either in line with `wish` or tight against an edge, both across and
+// along. These are all such spots, nearest first.
+fn snug_spots(stage: Stage, item: Item, wish: Spot) -> List<Spot> {
+  var across: List<Int> = [0, stage.table.width], along: List<Int> = [0, stage.table.depth]
+  for _, piece in stage.pieces {
+    across.extend([piece.left(), piece.right()])
+    along.extend([piece.front(), piece.back()])
+  }
+
+  half = item.size.width / 2
+  xs = across.flat_map(edge => [edge + half, edge + half - item.size.width]) + [wish.x]
+  ys = along.flat_map(edge => [edge, edge - item.size.depth]) + [wish.y]
+  xs
+    .flat_map(x => ys.map(y => Spot { x, y }))
+    .filter(spot => stage.has_room_for(Piece { item, spot }))
+    .sorted_by(spot => gap_squared(spot, wish))
+}
+
+pub fn gap_squared(a: Spot, b: Spot) -> Int { (a.x - b.x).pow(2) + (a.y - b.y).pow(2) }
+
+// Sets a table. Whatever no longer fits at its spot, as after something has been measured again,
+// goes to the nearest one that's free, or stays off if there's none.
+pub fn set_table(table: Table, items: Map<Id, Item>, spots: Map<Id, Spot>) -> Stage {
+  var stage = Stage(table), crowded_out = List<(Id, Piece)>()
+  for id, item in items {
+    piece = Piece { item, spot: spots.get(id) else continue }
+    if not stage.add(id, piece) { crowded_out.push((id, piece)) }
+  }
+
+  for (id, piece) in crowded_out {
+    if place(stage, id, piece.item, piece.spot) is some(after) { stage = after }
+  }
+
+  stage
+}

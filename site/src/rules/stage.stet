@@ -1,0 +1,171 @@
+// The table as it's set for one turn. Products rise with their risers.
+import json { Json }
+import ./items { Id, Item }
+import ./space { Block, Face, FinePoint }
+
+pub type Extent = Int where 300 <= it <= 2400, "must be 30 to 240 cm"
+pub data Table is Json { width: Extent, depth: Extent }
+
+pub type Coordinate = Int where -10_000 <= it <= 10_000
+
+// Where the middle of an item's front edge is. Tape there can be seen while the item is in place.
+pub data Spot is Json { x: Coordinate, y: Coordinate }
+
+pub data Piece { item: Item, spot: Spot }
+
+pub fn Piece.left(self) -> Int { @spot.x - @item.size.width / 2 }
+pub fn Piece.right(self) -> Int { @left() + @item.size.width }
+pub fn Piece.front(self) -> Int { @spot.y }
+pub fn Piece.back(self) -> Int { @spot.y + @item.size.depth }
+
+pub fn Piece.is_apart_from(self, other: Piece) -> Bool {
+  @right() <= other.left()
+    or other.right() <= @left()
+    or @back() <= other.front()
+    or other.back() <= @front()
+}
+
+// A product stands on a riser when all of it is over that riser.
+pub fn Piece.carries(self, other: Piece) -> Bool {
+  @item.is_riser()
+    and not other.item.is_riser()
+    and @left() <= other.left()
+    and other.right() <= @right()
+    and @front() <= other.front()
+    and other.back() <= @back()
+}
+
+fn can_share(a: Piece, b: Piece) -> Bool { a.is_apart_from(b) or a.carries(b) or b.carries(a) }
+
+pub fn Table.holds(self, piece: Piece) -> Bool {
+  0 <= piece.left() and piece.right() <= @width and 0 <= piece.front() and piece.back() <= @depth
+}
+
+pub type Stage { pub readonly table: Table, pub readonly pieces: Map<Id, Piece> }
+  claim every _, piece in @pieces { @table.holds(piece) }
+  claim every i, a in @pieces {
+    every j, b in @pieces { i == j or can_share(a, b) }
+  }
+
+pub fn Stage.new(table: Table) -> Stage { Stage { table, pieces: Map() } }
+
+pub fn Stage.has_room_for(self, piece: Piece) -> Bool {
+  @table.holds(piece) and @pieces.all((_, other) => can_share(piece, other))
+}
+
+// Returns false, and changes nothing, if there's no room or the item is already on the table.
+pub fn Stage.add(edit self, id: Id, piece: Piece) -> Bool {
+  claim result == (not (old @pieces).has(id) and (old self).has_room_for(piece))
+  claim @table == old @table
+  claim every other: Id {
+    @pieces.get(other)
+      == if result and other == id { some(piece) } else { (old @pieces).get(other) }
+  }
+
+  if @pieces.has(id) or not @has_room_for(piece) { return false }
+  @pieces[id] = piece
+  true
+}
+
+// What stood on a riser that's taken away is left on the table.
+pub fn Stage.without(self, id: Id) -> Stage {
+  claim result.table == @table and not result.pieces.has(id)
+  claim every other: Id {
+    other == id or result.pieces.get(other) == @pieces.get(other)
+  }
+
+  var pieces = @pieces
+  pieces.retain((other, _) => other != id)
+  Stage { table: @table, pieces }
+}
+
+// Slides a piece to a spot, with whatever stands on it. It's none if there's no room there.
+pub fn Stage.slid(self, id: Id, to: Spot) -> Stage? {
+  claim if result is some(after) and @pieces.get(id) is some(held) {
+    every other, piece in @pieces {
+      after.pieces.get(other)
+        == if other == id or held.carries(piece) { piece.shifted(held.spot, to) } else { piece }
+    }
+  }
+
+  claim if result is some(after) {
+    every other, _ in after.pieces { @pieces.has(other) }
+  }
+
+  held = try @pieces.get(id)
+  if not @table.holds(Piece { ..held, spot: to }) { return none }
+  var after = Stage(@table)
+  for other, piece in @pieces {
+    is_carried = other == id or held.carries(piece)
+    if not after.add(other, if is_carried { piece.shifted(held.spot, to) } else { piece }) {
+      return none
+    }
+  }
+
+  after
+}
+
+fn Piece.shifted(self, from: Spot, to: Spot) -> Piece {
+  Piece { ..self, spot: Spot { x: @spot.x + to.x - from.x, y: @spot.y + to.y - from.y } }
+}
+
+pub fn Stage.riser_under(self, piece: Piece) -> Id? {
+  claim every id, riser in @pieces { riser.carries(piece) == (result == id) }
+  claim if result is some(id) { @pieces.has(id) }
+
+  for id, riser in @pieces {
+    if riser.carries(piece) { return id }
+  }
+
+  none
+}
+
+// How far above the table a piece's base is.
+pub fn Stage.elevation(self, piece: Piece) -> Int {
+  claim every _, riser in @pieces {
+    if riser.carries(piece) { result == riser.item.size.height }
+  }
+
+  claim result == 0 or any _, riser in @pieces { riser.carries(piece) }
+
+  id = @riser_under(piece) else return 0
+  @pieces[id].item.size.height
+}
+
+pub fn Stage.block(self, piece: Piece) -> Block {
+  bottom = @elevation(piece)
+  Block {
+    left: piece.left(),
+    right: piece.right(),
+    front: piece.front(),
+    back: piece.back(),
+    bottom,
+    top: bottom + piece.item.size.height,
+  }
+}
+
+// Where a piece's label is. It's none for a riser.
+pub fn Stage.label(self, piece: Piece) -> Face? {
+  claim (result is none) == piece.item.is_riser()
+  claim if result is some(face) and piece.item.label() is some(label) {
+    face.y == piece.front()
+      and face.bottom == @elevation(piece) + label.lift
+      and face.top - face.bottom == label.height
+      and face.right - face.left == label.width
+      and ((face.left - piece.left()) - (piece.right() - face.right)).abs() <= 1
+  }
+
+  label = try piece.item.label()
+  left = piece.spot.x - label.width / 2
+  bottom = @elevation(piece) + label.lift
+  Face { left, right: left + label.width, bottom, top: bottom + label.height, y: piece.front() }
+}
+
+// Nothing is ever planned inside something else.
+pub proof fn nothing_overlaps(stage: Stage, point: FinePoint) {
+  claim every i, a in stage.pieces {
+    every j, b in stage.pieces {
+      i == j or not (stage.block(a).has(point) and stage.block(b).has(point))
+    }
+  }
+}
