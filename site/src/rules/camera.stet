@@ -39,19 +39,15 @@ pub fn Camera.eye(self, table_width: Int) -> Point {
 // The stream fills the screen, so a narrower phone loses its sides and a wider one its ends.
 pub fn Camera.projection(self, table_width: Int, shape: Shape) -> Projection {
   ratio = F64(shape.width) / F64(shape.height)
-  shown_width = min(film_width, film_height * ratio)
+  zoom = F64(screen_size * @lens) / min(film_width, film_height * ratio)
   tilt = F64(@tilt).to_radians()
   Projection {
     eye: @eye(table_width),
-    sine: rounded(tilt.sin() * F64(unit)),
-    cosine: rounded(tilt.cos() * F64(unit)),
-    zoom_x: rounded(F64(screen_size * @lens) / shown_width),
-    zoom_y: rounded(F64(screen_size * @lens) * ratio / shown_width),
+    sine: (tilt.sin() * F64(unit)).round().to_int_clamped(0, unit),
+    cosine: (tilt.cos() * F64(unit)).round().to_int_clamped(0, unit),
+    zoom_x: zoom.round().to_int_clamped(low: 1),
+    zoom_y: (zoom * ratio).round().to_int_clamped(low: 1),
   }
-}
-
-fn rounded(number: F64) -> Int {
-  number.round().to_int() else panic("a camera's numbers are small")
 }
 
 // A point as the camera has it. It's drawn `rightward / depth` to the right of the screen's middle

@@ -1,4 +1,6 @@
 // Small things to build tests from.
+import random
+import ./camera { Camera, Shape }
 import ./items { Dimensions, Item, Label }
 import ./stage { Piece, Spot, Stage, Table }
 
@@ -25,4 +27,31 @@ pub fn stage_of(pieces: [(Item, Spot)]) -> Stage {
   }
 
   stage
+}
+
+// A slow, plain pinhole camera in floating point, which shares no code with the real one. It gives
+// a point's place on the screen in thousandths, or none if the point is behind the camera.
+pub fn photograph(camera: Camera, shape: Shape, x: F64, y: F64, z: F64) -> (F64, F64)? {
+  ahead = y + F64(camera.distance)
+  drop = F64(camera.height) - z
+  below_axis = drop.atan2(ahead) - F64(camera.tilt).to_radians()
+  depth = ahead.hypot(drop) * below_axis.cos()
+  if depth <= 0.0 { return none }
+
+  // The 9:16 stream is scaled until it fills the screen.
+  (width, height) = (F64(shape.width), F64(shape.height))
+  pixels_a_mm = max(width / 20.25, height / 36.0)
+  right = F64(camera.lens) * (x - F64(desk.width) / 2.0) / depth * pixels_a_mm
+  down = F64(camera.lens) * below_axis.tan() * pixels_a_mm
+  (500.0 + 1000.0 * right / width, 500.0 + 1000.0 * down / height)
+}
+
+// Generated numbers lean toward a few values, so this spreads a seed over the likely cameras.
+pub fn any_camera(edit rng: random.Rng) -> Camera {
+  Camera {
+    height: 50 + rng.below(600),
+    distance: 200 + rng.below(600),
+    tilt: rng.below(45),
+    lens: 18 + rng.below(30),
+  }
 }

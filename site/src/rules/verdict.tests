@@ -1,0 +1,123 @@
+import random
+import ./camera { Shape }
+import ./helpers { any_camera, at, cube, photograph, riser, stage_of }
+import ./items { Dimensions, Item, Label }
+import ./phones { Overlay }
+import ./screen { Area }
+import ./stage { Piece, Table }
+
+// A label at the table's front edge is drawn a thousandth of the screen lower for each millimeter
+// that it's below the camera. So the cube's covers 520 to 580 down.
+const level = Camera { height: 100, distance: 1000, tilt: 0, lens: 36 }
+
+const bare = Phone {
+  name: "Bare",
+  shape: Shape { width: 9, height: 16 },
+  is_chosen: true,
+  overlays: [],
+}
+
+fn with_overlay(area: Area) -> Phone {
+  Phone { ..bare, overlays: [Overlay { kind: :comments, area }] }
+}
+
+const chatty = with_overlay(Area { left: 0, top: 560, right: 1000, bottom: 1000 })
+
+test "one chosen phone is enough to fail a product, and one that isn't chosen doesn't count" {
+  stage = stage_of([(cube(), at(400, 0))])
+  trouble = Trouble { phone: 1, is_cropped: false, overlays: [0] }
+  expect judge(stage, 0, level, [bare, chatty, bare]) == :covered([], [trouble])
+  expect judge(stage, 0, level, [bare, Phone { ..chatty, is_chosen: false }]) == :clear
+}
+
+test "nothing passes with no phone chosen, or while it's off the table" {
+  stage = stage_of([(cube(), at(400, 0))])
+  expect judge(stage, 0, level, []) == :no_phones
+  expect judge(stage, 0, level, [Phone { ..bare, is_chosen: false }]) == :no_phones
+  expect judge(stage, 7, level, [bare]) == :off_table
+}
+
+test "a riser lifts a label out of the comments" {
+  expect judge(stage_of([(cube(), at(400, 0)), (riser(20), at(400, 0))]), 0, level, [chatty])
+    == :clear
+  expect judge(stage_of([(cube(), at(400, 0)), (riser(19), at(400, 0))]), 0, level, [chatty])
+    != :clear
+}
+
+test "the nearer of two products hides the farther one" {
+  stage = stage_of([(cube(), at(400, 300)), (cube(), at(400, 0))])
+  expect judge(stage, 0, level, [bare]) == :covered([1], [])
+  expect judge(stage, 1, level, [bare]) == :clear
+}
+
+test "a product's own riser hides its label from a low camera" {
+  stage = stage_of([(cube(), at(400, 100)), (riser(500), at(400, 0))])
+  expect judge(stage, 0, Camera { ..level, lens: 20 }, [bare]) == :covered([1], [])
+}
+
+// Whether some row of the cube's label overlaps the area, once that has grown by `margin`.
+fn overlaps_in_photograph(
+  camera: Camera,
+  shape: Shape,
+  spot: (F64, F64),
+  area: Area,
+  margin: F64,
+) -> Bool {
+  for step in 0..=300 {
+    z = 20.0 + F64(step) / 5.0
+    (left, y) = photograph(camera, shape, spot.0 - 30.0, spot.1, z) else continue
+    (right, _) = photograph(camera, shape, spot.0 + 30.0, spot.1, z) else continue
+    is_across = right > F64(area.left) - margin and left < F64(area.right) + margin
+    if is_across and F64(area.top) - margin < y < F64(area.bottom) + margin { return true }
+  }
+
+  false
+}
+
+test "overlays and edges agree with a plain pinhole camera" {
+  var rng = random.new(each(0..20)), covered = 0, cropped = 0
+  for _ in 0..100 {
+    camera = any_camera(edit rng)
+    shape = Shape { width: 100, height: 100 + rng.below(150) }
+    (left, top) = (rng.below(600), rng.below(600))
+    area = Area { left, top, right: left + 10 + rng.below(390), bottom: top + 10 + rng.below(390) }
+    (x, y) = (150 + rng.below(500), rng.below(500))
+    phone = Phone { ..with_overlay(area), shape }
+    verdict = judge(stage_of([(cube(), at(x, y))]), 0, camera, [phone])
+    trouble = if verdict is :covered(_, troubles) {
+      troubles[0]
+    } else {
+      Trouble { phone: 0, is_cropped: false, overlays: [] }
+    }
+
+    // The real camera rounds its sines, which can shift a picture by up to 3 thousandths.
+    is_covered = not trouble.overlays.is_empty()
+    margin = if is_covered { 3.0 } else { -3.0 }
+    expect overlaps_in_photograph(camera, shape, (F64(x), F64(y)), area, margin) == is_covered
+
+    var reach = 0.0
+    for (dx, z) in [(-30, 20.0), (30, 20.0), (-30, 80.0), (30, 80.0)] {
+      corner = photograph(camera, shape, F64(x + dx), F64(y), z) else panic("it's in front")
+      reach = max(reach, max((corner.0 - 500.0).abs(), (corner.1 - 500.0).abs()))
+    }
+
+    expect if trouble.is_cropped { reach > 497.0 } else { reach < 503.0 }
+    if is_covered { covered += 1 }
+    if trouble.is_cropped { cropped += 1 }
+  }
+
+  expect 0 < covered < 100 and 0 < cropped < 100
+}
+
+test "the largest measurements don't overflow" {
+  (height, distance, tilt, tallness) =
+    (each(50, 1500), each(100, 2500), each(0, 45, 70), each(1, 3))
+  size = Dimensions { width: 600, depth: 600, height: 600 }
+  crate = Item { ..cube(), size, kind: :product(Label { width: 600, height: 600, lift: 0 }) }
+  var stage = Stage(Table { width: 2400, depth: 2400 })
+  expect stage.add(0, Piece { item: crate, spot: at(2100, 1800) })
+  expect stage.add(1, Piece { item: Item { ..riser(), size }, spot: at(2100, 1800) })
+  corner = with_overlay(Area { left: 999, top: 0, right: 1000, bottom: 1 })
+  phone = Phone { ..corner, shape: Shape { width: 1, height: tallness } }
+  expect judge(stage, 0, Camera { height, distance, tilt, lens: 120 }, [phone]) is :covered(_, _)
+}
