@@ -1,0 +1,54 @@
+// Each move list contains exactly the items whose positions change.
+import ./items { Id }
+import ./stage { Spot, Stage }
+
+// Height is part of a position, so a product that gets a riser under it has moved.
+pub data Position { spot: Spot, elevation: Int }
+
+// A position is none while the item is off the table.
+pub data Move { key id: Id, from: Position?, to: Position? }
+
+pub fn position(stage: Stage, id: Id) -> Position? {
+  piece = try stage.pieces.get(id)
+  Position { spot: piece.spot, elevation: stage.elevation(piece) }
+}
+
+pub fn moves_between(before: Stage, after: Stage) -> List<Move> {
+  claim every id: Id {
+    result.count(move => move.id == id)
+      == if position(before, id) == position(after, id) { 0 } else { 1 }
+  }
+
+  claim every move in result {
+    move.from == position(before, move.id) and move.to == position(after, move.id)
+  }
+
+  var moves = List<Move>()
+  ids = on_either(before, after)
+  for id in ids {
+    invariant every other: Id {
+      moves.count(move => move.id == other)
+        == if _rest.has(other) or position(before, other) == position(after, other) { 0 } else { 1 }
+    }
+
+    (from, to) = (position(before, id), position(after, id))
+    if from != to { moves.push(Move { id, from, to }) }
+  }
+
+  moves.sort_by(move => working_order(move, after))
+  moves
+}
+
+fn on_either(before: Stage, after: Stage) -> Set<Id> {
+  claim every id: Id {
+    result.has(id) == (before.pieces.has(id) or after.pieces.has(id))
+  }
+
+  Set.of(before.pieces.keys() + after.pieces.keys())
+}
+
+// Things come off first, from the top down. Then risers are set, and then the products.
+fn working_order(move: Move, after: Stage) -> Int {
+  piece = after.pieces.get(move.id) else return if move.from?.elevation == 0 { 1 } else { 0 }
+  if piece.item.is_riser() { 2 } else { 3 }
+}
