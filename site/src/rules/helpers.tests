@@ -55,3 +55,15 @@ pub fn any_camera(edit rng: random.Rng) -> Camera {
     lens: 18 + rng.below(30),
   }
 }
+
+// A few risers, and then products of all sizes wherever they happen to fit.
+pub fn crowded_stage(edit rng: random.Rng) -> Stage {
+  var stage = Stage(desk)
+  for id in 0..40 {
+    (width, depth, height) = (20 + rng.below(120), 20 + rng.below(120), 20 + rng.below(250))
+    item = if id < 5 { riser(height) } else { cube().resized(Dimensions { width, depth, height }) }
+    _ = stage.add(id, Piece { item, spot: at(rng.below(800), rng.below(600)) })
+  }
+
+  stage
+}
