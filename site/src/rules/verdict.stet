@@ -13,20 +13,22 @@ pub data Trouble { phone: Int, is_cropped: Bool, overlays: List<Int> }
 // All the phones show the same stream, so an item that hides the label does so on every one.
 pub type Verdict =
   | clear
+  | nothing_featured
   | off_table
   | no_phones
   | covered(hidden_by: List<Id>, troubles: List<Trouble>)
 
-pub fn judge(stage: Stage, featured: Id, camera: Camera, phones: [Phone]) -> Verdict {
+pub fn judge(stage: Stage, featured: Id?, camera: Camera, phones: [Phone]) -> Verdict {
   // A product never passes while some viewer can't see some speck of its label.
   claim if result is :clear {
     phones.any(phone => phone.is_chosen)
-      and label_of(stage, featured) is some(label)
+      and featured is some(id)
+      and label_of(stage, id) is some(label)
       and is_in_sight(label, stage, camera.eye(stage.table.width))
       and every phone in phones { is_clear_on(phone, label, camera, stage.table.width) }
   }
 
-  label = label_of(stage, featured) else return :off_table
+  label = label_of(stage, featured else return :nothing_featured) else return :off_table
   if not phones.any(phone => phone.is_chosen) { return :no_phones }
   hidden_by = hiders(label, stage, camera.eye(stage.table.width))
   troubles = troubles_on(phones, label, camera, stage.table.width)

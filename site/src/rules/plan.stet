@@ -1,0 +1,99 @@
+// Everything that the producer has decided, which is what's saved.
+import json { Json }
+import ./camera { Camera }
+import ./items { Id, Item }
+import ./phones { Phone }
+import ./placing { place, set_table }
+import ./stage { Spot, Stage, Table }
+
+// An item that has no spot is off the table for this turn.
+pub data Turn is Json { key id: Int, featured: Id?, spots: Map<Id, Spot> }
+
+pub data Plan is Json {
+  title: Text,
+  table: Table,
+  camera: Camera,
+  phones: List<Phone>,
+  items: Map<Id, Item>,
+  turns: List<Turn>,
+} where are_sound(turns, items), "needs turns that have different ids and feature its products"
+
+fn are_sound(turns: [Turn], items: Map<Id, Item>) -> Bool {
+  not turns.is_empty()
+    and Set.of(turns.map(turn => turn.id)).size == turns.size
+    and turns.filter_map(turn => turn.featured).all(id => items.get(id)?.is_riser() == false)
+}
+
+pub fn Plan.stage(self, turn: Int) -> Stage { set_table(@table, @items, @turns[turn].spots) }
+
+pub fn Plan.set_stage(edit self, turn: Int, stage: Stage) { @turns[turn].spots = spots_of(stage) }
+
+fn spots_of(stage: Stage) -> Map<Id, Spot> {
+  Map.of(stage.pieces.keys(), id => (id, stage.pieces[id].spot))
+}
+
+// Records where things have had to go after a change of size. Returns the ones that were disturbed.
+pub fn Plan.settle(edit self) -> List<Id> {
+  var disturbed = Set<Id>()
+  for turn in 0..@turns.size {
+    spots = spots_of(@stage(turn))
+    for id, spot in @turns[turn].spots {
+      if spots.get(id) != spot { disturbed.add(id) }
+    }
+
+    @turns[turn].spots = spots
+  }
+
+  @items.keys().filter(id => disturbed.has(id))
+}
+
+// Puts an item as near to a spot as it can go, for one turn. It's false if there's no room.
+pub fn Plan.put(edit self, turn: Int, id: Id, wish: Spot) -> Bool {
+  @set_stage(turn, place(@stage(turn), id, @items[id], wish) else return false)
+  true
+}
+
+pub fn Plan.take_off(edit self, turn: Int, id: Id) { @set_stage(turn, @stage(turn).without(id)) }
+
+pub fn Plan.middle_for(self, item: Item) -> Spot {
+  Spot { x: @table.width / 2, y: (@table.depth - item.size.depth) / 2 }
+}
+
+// The item goes on the table in this turn if there's room, and is featured if nothing was.
+pub fn Plan.add_item(edit self, turn: Int, item: Item) -> Id {
+  id = unused(@items.keys())
+  @items[id] = item
+  _ = @put(turn, id, @middle_for(item))
+  if @turns[turn].featured is none and not item.is_riser() { @turns[turn].featured = id }
+  id
+}
+
+// A product's turns go with it, though one always stays to hold the table.
+pub fn Plan.remove_item(edit self, id: Id) {
+  others = @turns.filter(turn => turn.featured != id)
+  @turns = if others.is_empty() { [Turn { ..@turns[0], featured: none }] } else { others }
+  for turn in 0..@turns.size { @take_off(turn, id) }
+  @items.retain((other, _) => other != id)
+}
+
+// Adds a last turn, in which a product trades places with the one that was featured before it.
+pub fn Plan.add_turn(edit self, featured: Id) {
+  previous = copy @turns[@turns.size - 1]
+  @turns.push(Turn { ..previous, id: unused(@turns.map(turn => turn.id)), featured })
+  turn = @turns.size - 1
+  vacated = previous.spots.get(featured)
+  if previous.featured is some(outgoing) and previous.spots.get(outgoing) is some(spotlight) {
+    if outgoing == featured { return }
+    @take_off(turn, outgoing)
+    _ = @put(turn, featured, spotlight)
+    if vacated is some(spot) { _ = @put(turn, outgoing, spot) }
+  } else if vacated is none {
+    _ = @put(turn, featured, @middle_for(@items[featured]))
+  }
+}
+
+fn unused(ids: [Int]) -> Int {
+  var id = 1
+  while ids.has(id) { id += 1 }
+  id
+}

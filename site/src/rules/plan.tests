@@ -1,0 +1,61 @@
+import json
+import ./helpers { at, cube, riser }
+import ./items { Dimensions }
+import ./samples { bare_table, tea_shop }
+
+// Two cubes, of which the first is featured.
+fn pair() -> Plan {
+  var plan = bare_table()
+  for spot in [at(400, 100), at(100, 400)] { _ = plan.put(0, plan.add_item(0, cube()), spot) }
+  plan
+}
+
+test "the first product is featured, and a riser never is" {
+  var plan = bare_table()
+  _ = plan.add_item(0, riser())
+  expect plan.turns[0].featured is none
+  first = plan.add_item(0, cube())
+  _ = plan.add_item(0, cube())
+  expect plan.turns[0].featured == first and plan.turns[0].spots.size == 3
+}
+
+test "in a new turn, its product trades places with the one before" {
+  var plan = pair()
+  plan.add_turn(2)
+  expect (plan.turns[1].spots[1], plan.turns[1].spots[2]) == (at(100, 400), at(400, 100))
+  expect plan.turns[0] == pair().turns[0]
+  plan.take_off(1, 1)
+  plan.add_turn(1)
+  expect plan.turns[2].spots.map((id, spot) => (id, spot)) == [(1, at(400, 100))]
+}
+
+test "a product's turns go with it, but one turn always stays" {
+  var plan = pair()
+  plan.add_turn(2)
+  plan.remove_item(1)
+  expect plan.turns.map(turn => (turn.featured, turn.spots.keys())) == [(2, [2])]
+  plan.remove_item(2)
+  expect plan.turns.map(turn => (turn.featured, turn.spots.size)) == [(none, 0)]
+}
+
+test "settling says what had to move, and leaves a sound plan alone" {
+  var plan = pair()
+  plan.table.depth = 450
+  expect plan.settle() == [2] and plan.turns[0].spots[2] == at(100, 350)
+  var shop = tea_shop()
+  expect shop.settle() == [] and shop == tea_shop()
+}
+
+test "a plan reads back, and one that makes no sense is refused" {
+  text = json.encode(tea_shop())
+  expect json.try_decode<Plan>(text) == tea_shop()
+  for (good, bad) in [
+    (`"featured":1`, `"featured":5`),
+    (`"featured":1`, `"featured":77`),
+    (`"id":2`, `"id":1`),
+    (`"lens":26`, `"lens":0`),
+    (`"lift":30`, `"lift":300`),
+  ] {
+    expect text.contains(good) and json.try_decode<Plan>(text.replace(good, bad)) is none
+  }
+}
