@@ -70,8 +70,8 @@ pub fn Plan.add_item(edit self, turn: Int, item: Item) -> Id {
 
 // A product's turns go with it, though one always stays to hold the table.
 pub fn Plan.remove_item(edit self, id: Id) {
-  others = @turns.filter(turn => turn.featured != id)
-  @turns = if others.is_empty() { [Turn { ..@turns[0], featured: none }] } else { others }
+  if @turns.all(turn => turn.featured == id) { @turns[0].featured = none }
+  @turns.retain(turn => turn.featured != id)
   for turn in 0..@turns.size { @take_off(turn, id) }
   @items.retain((other, _) => other != id)
 }

@@ -1,6 +1,5 @@
 import json
 import ./helpers { at, cube, riser }
-import ./items { Dimensions }
 import ./samples { bare_table, tea_shop }
 
 // Two cubes, of which the first is featured.

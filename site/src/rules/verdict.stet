@@ -35,6 +35,18 @@ pub fn judge(stage: Stage, featured: Id?, camera: Camera, phones: [Phone]) -> Ve
   if hidden_by.is_empty() and troubles.is_empty() { :clear } else { :covered(hidden_by, troubles) }
 }
 
+// What the verdict would be if this chosen phone were the only one.
+pub fn Verdict.on_phone(self, phone: Int) -> Verdict {
+  :covered(hidden_by, troubles) = self else return self
+  own = troubles.filter(trouble => trouble.phone == phone)
+  if hidden_by.is_empty() and own.is_empty() { :clear } else { :covered(hidden_by, own) }
+}
+
+pub fn Verdict.blames(self, phone: Int, overlay: Int) -> Bool {
+  self is :covered(_, troubles)
+    and troubles.any(it => it.phone == phone and it.overlays.has(overlay))
+}
+
 // Nothing on the table is between the eye and any point of the label.
 spec fn is_in_sight(label: Face, stage: Stage, eye: Point) -> Bool {
   every _, piece in stage.pieces { not is_hidden_by(stage.block(piece), label, eye) }
