@@ -21,13 +21,13 @@ html, body { background: var(--page) }
 
 .tone-jade { --tone: #2f9068 }
 .tone-crimson { --tone: #bd2b36 }
-.tone-amber { --tone: #e29420 }
+.tone-amber { --tone: #e29420; --on-tone: #3a2400 }
 .tone-indigo { --tone: #3d51a3 }
-.tone-rose { --tone: #dd6f93 }
+.tone-rose { --tone: #dd6f93; --on-tone: #3d0a1c }
 .tone-teal { --tone: #1b8d9e }
 .tone-plum { --tone: #7f4296 }
 .tone-slate { --tone: #566070 }
-.tone-wood { --tone: #c79e6b }
+.tone-wood { --tone: #c79e6b; --on-tone: #43290b }
 
 .app { max-width: 1680px; margin-inline: auto; padding: 0 20px 24px }
 .app > main { display: grid; grid-template-columns: minmax(0, 1fr); gap: 12px; padding: 0; max-width: none }

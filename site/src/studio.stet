@@ -1,12 +1,80 @@
-// The plan that's being worked on, and what's picked in it.
+// The plan that's being worked on, and what's picked in it. Every change goes through here, so
+// that it's saved and can be undone.
+import storage
+import extra/undo
+import ./rules/items { Id }
+import ./rules/plan { Plan }
 import ./rules/samples
 import ./rules/show { Show }
 
-var turn_id = 1
+// Undo goes back to the turn in which a change was made, so that it can be seen.
+data Step { plan: Plan, turn_id: Int }
 
-pub live plan = samples.tea_shop()
+live saved = storage.slot("plan", samples.tea_shop(), on.outside_change: forget_history())
+var history = undo.History<Step>.new(max_steps: 200)
+
+// The plan as it would be if the drag that's under way ended now.
+var draft: Plan? = none
+var turn_id = 1
+var picked_id: Id? = none
+
+pub live plan = @draft else @saved.value
 pub live show = Show.of(@plan)
 pub live turn = @plan.turns.find_where(it => it.id == @turn_id) else 0
 pub live cue = @show.cues[@turn]
+pub live picked = if @picked_id is some(id) and @plan.items.has(id) { id } else { @cue.featured }
+pub live is_previewing = @draft is not none
+pub live can_undo = @history.can_undo()
+pub live can_redo = @history.can_redo()
 
-pub fn go_to_turn(id: Int) { @turn_id = id }
+pub fn go_to_turn(id: Int) {
+  cancel()
+  (@turn_id, @picked_id) = (id, none)
+}
+
+pub fn pick(id: Id) { @picked_id = id }
+
+// Shows a change without keeping it. It takes the place of any earlier preview.
+pub fn preview(make: fn(edit Plan)) {
+  var next = @saved.value
+  make(edit next)
+  @draft = next
+}
+
+pub fn cancel() { @draft = none }
+
+// Keeps what's being previewed, as one step.
+pub fn commit() {
+  next = @draft.take() else return
+  if next == @saved.value { return }
+  @history.record(current_step())
+  @saved.set(next)
+}
+
+pub fn change(make: fn(edit Plan)) {
+  preview(make)
+  commit()
+}
+
+pub fn step_back() {
+  var step = current_step()
+  if @history.undo(edit step) { restore(step) }
+}
+
+pub fn step_forward() {
+  var step = current_step()
+  if @history.redo(edit step) { restore(step) }
+}
+
+fn current_step() -> Step { Step { plan: @saved.value, turn_id: @turn_id } }
+
+fn restore(step: Step) {
+  (@draft, @turn_id) = (none, step.turn_id)
+  @saved.set(step.plan)
+}
+
+// Another tab has saved, and undoing here would erase its work.
+fn forget_history() {
+  cancel()
+  @history.clear()
+}

@@ -1,6 +1,6 @@
 // Tape marks. Every place where something ever stands has one, and turns share them.
 import ./items { Id }
-import ./stage { Piece, Stage }
+import ./stage { Piece, Spot, Stage }
 
 // A mark is stuck on the table or on a riser, and is measured from that one's front left corner.
 // So a product that rides along on its riser keeps its mark.
@@ -10,6 +10,13 @@ pub fn mark_under(piece: Piece, stage: Stage) -> Mark {
   id = stage.riser_under(piece) else return Mark { riser: none, x: piece.spot.x, y: piece.spot.y }
   riser = stage.pieces[id]
   Mark { riser: id, x: piece.spot.x - riser.left(), y: piece.spot.y - riser.front() }
+}
+
+// Where a mark is in one turn. It's none if it's on a riser that's off the table.
+pub fn Mark.spot_on(self, stage: Stage) -> Spot? {
+  id = @riser else return Spot { x: @x, y: @y }
+  riser = try stage.pieces.get(id)
+  Spot { x: riser.left() + @x, y: riser.front() + @y }
 }
 
 // The marks that a show needs, in the order that they're first used.

@@ -53,3 +53,38 @@ pub fn set_table(table: Table, items: Map<Id, Item>, spots: Map<Id, Spot>) -> St
 
   stage
 }
+
+// The item that a pointer is over. A product is on top of its riser.
+pub fn item_at(stage: Stage, x: Int, y: Int) -> Id? {
+  under =
+    stage.pieces.filter((_, it) => it.left() <= x <= it.right() and it.front() <= y <= it.back())
+  under.keys().min_by(id => stage.pieces[id].item.is_riser())
+}
+
+const grid = 5
+
+// A dragged item is drawn to a tape mark that's within `reach`, which saves a mark and often a
+// move. Otherwise it keeps to half centimeters.
+pub fn snapped(wish: Spot, marks: [Spot], reach: Int) -> Spot {
+  nearest = marks.min_by(mark => gap_squared(mark, wish))
+  if nearest is some(mark) and gap_squared(mark, wish) <= reach * reach { return mark }
+  Spot {
+    x: (wish.x + grid / 2).floor_div(grid) * grid,
+    y: (wish.y + grid / 2).floor_div(grid) * grid,
+  }
+}
+
+// Moves a piece by a step, or by as many as it takes to get past something or up onto a riser.
+pub fn stepped(stage: Stage, id: Id, dx: Int, dy: Int) -> Stage? {
+  require dx != 0 or dy != 0
+
+  piece = try stage.pieces.get(id)
+  one_step = Spot { x: piece.spot.x + dx, y: piece.spot.y + dy }
+  var spot = one_step
+  while stage.table.holds(Piece { ..piece, spot }) {
+    if stage.slid(id, spot) is some(after) { return after }
+    spot = Spot { x: spot.x + dx, y: spot.y + dy }
+  }
+
+  place(stage, id, piece.item, one_step)
+}

@@ -1,0 +1,98 @@
+import test_tabs { css, open_blank_tab, open_tab }
+import ./helpers { drag, drawn_at, headline, hold, point_on_table }
+
+with test_tabs
+
+test "dragging a product out of the comments makes it pass, in that turn alone" {
+  tab = open_tab("/")
+  hold(tab, (340, 150), (340, 290))
+  expect headline(tab) == "Jasmine tea passes"
+  tab.pointer_up()
+  tab.reload()
+  expect drawn_at(tab, "Jasmine tea") == (330, 250) and headline(tab) == "Jasmine tea passes"
+  tab.click("Turn 2: Mooncakes")
+  expect drawn_at(tab, "Jasmine tea") == (170, 250)
+}
+
+test "a riser that's dragged carries its product" {
+  tab = open_tab("/")
+  drag(tab, (675, 420), (725, 220))
+  expect drawn_at(tab, "Low riser") == (650, 100) and drawn_at(tab, "Wild honey") == (650, 120)
+}
+
+test "a product stops at the table's edge and at another product" {
+  tab = open_tab("/")
+  drag(tab, (330, 150), (-20, -20))
+  expect drawn_at(tab, "Jasmine tea") == (45, 0)
+  drag(tab, (45, 40), (190, 350))
+  expect drawn_at(tab, "Jasmine tea") == (190, 290)
+}
+
+test "a product that's dropped near a tape mark goes onto it" {
+  tab = open_tab("/")
+  drag(tab, (330, 150), (176, 284))
+  expect drawn_at(tab, "Jasmine tea") == (170, 250)
+}
+
+test "a whole drag is one step to undo, and a click is none" {
+  tab = open_tab("/")
+  drag(tab, (330, 150), (331, 151))
+  expect tab.is_disabled("Undo")
+  hold(tab, (330, 150), (400, 150))
+  point_on_table(tab, 450, 100)
+  tab.pointer_up()
+  tab.click("Turn 3: Wild honey")
+  tab.click("Undo")
+  expect drawn_at(tab, "Jasmine tea") == (330, 110) and tab.is_disabled("Undo")
+  tab.press("ctrl+shift+z")
+  tab.click("Turn 1: Jasmine tea")
+  expect drawn_at(tab, "Jasmine tea") == (450, 60)
+}
+
+test "Escape puts back what's being dragged" {
+  tab = open_tab("/")
+  hold(tab, (330, 150), (450, 100))
+  tab.press("escape")
+  point_on_table(tab, 460, 100)
+  tab.pointer_up()
+  expect drawn_at(tab, "Jasmine tea") == (330, 110) and tab.is_disabled("Undo")
+}
+
+test "a second finger doesn't disturb a drag, and an interrupted touch changes nothing" {
+  tab = open_blank_tab()
+  tab.add_touch_screen()
+  tab.visit("/")
+  tab.finger_down(css(".board"), 330, 400)
+  tab.finger_move(css(".board"), 430, 400)
+  tab.finger_down(css(".board"), 190, 150, finger: 2)
+  tab.finger_move(css(".board"), 100, 150, finger: 2)
+  tab.finger_up(finger: 2)
+  expect drawn_at(tab, "Jasmine tea") == (430, 110) and drawn_at(tab, "Pu'er brick") == (190, 380)
+  tab.cancel_touch()
+  expect drawn_at(tab, "Jasmine tea") == (330, 110) and tab.is_disabled("Undo")
+}
+
+test "the keys move a product, hop it onto a riser and take it off" {
+  tab = open_tab("/")
+  tab.click("Turn 4: Pu'er brick")
+  tab.press_in("Pu'er brick on the table", "left")
+  expect drawn_at(tab, "Pu'er brick") == (390, 380)
+  tab.press("shift+down")
+  expect drawn_at(tab, "Pu'er brick") == (390, 280)
+  tab.press("shift+up")
+  expect drawn_at(tab, "Pu'er brick") == (390, 380)
+  tab.press("delete")
+  expect tab.texts(css(".verdict p")) == ["It's off the table in its own turn."]
+}
+
+test "a change in another tab shows here, ends a drag and can't be undone from here" {
+  (first, second) = (open_tab("/"), open_tab("/"))
+  drag(first, (330, 150), (430, 150))
+  hold(first, (430, 150), (530, 150))
+  second.press_in("Pu'er brick on the table", "shift+left")
+  point_on_table(first, 540, 150)
+  first.pointer_up()
+  expect drawn_at(first, "Jasmine tea") == (430, 110)
+    and drawn_at(first, "Pu'er brick") == (140, 380)
+  expect first.is_disabled("Undo")
+}
