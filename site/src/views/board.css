@@ -1,6 +1,5 @@
 /* Only the width is set, so that the drawing fills the element and a pointer's place is exact. */
 .board { display: block; width: min(100%, var(--ratio) * 520px); margin-inline: auto; outline: none; touch-action: none; user-select: none }
-.surface { fill: #cfc6b8 }
 
 .piece { cursor: grab; outline: none; filter: drop-shadow(0 2px 3px rgb(40 25 10 / 0.3)) }
 .holding, .holding .piece { cursor: grabbing }

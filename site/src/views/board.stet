@@ -3,6 +3,7 @@ import ../rules/items { Id }
 import ../rules/placing
 import ../rules/stage { Piece, Spot }
 import ../studio
+import ./light { Light }
 import ./tabletop { Footprint, Paper, Rulers, Tape, Thing }
 
 // An item that's held. `marks` has the spots that it's drawn to.
@@ -117,7 +118,7 @@ pub view Board() {
     on.pointerup={release(event)}
     on.pointercancel={abandon()}
   >
-    <rect class="surface" width={stage.table.width} height={stage.table.depth}/>
+    <Light/>
     <Rulers table={stage.table} pen={@paper.pen}/>
     <Ghosts/>
     <Marks are_on_risers={false}/>
