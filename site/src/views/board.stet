@@ -4,6 +4,7 @@ import ../rules/placing
 import ../rules/stage { Piece, Spot }
 import ../studio
 import ./light { Light }
+import ./scout { ClearSpots }
 import ./tabletop { Footprint, Paper, Rulers, Tape, Thing }
 
 // An item that's held. `marks` has the spots that it's drawn to.
@@ -123,6 +124,7 @@ pub view Board() {
     <Ghosts/>
     <Marks are_on_risers={false}/>
     <Pieces are_risers={true}/>
+    <ClearSpots pen={@paper.pen}/>
     <Marks are_on_risers={true}/>
     <Pieces are_risers={false}/>
   </svg>

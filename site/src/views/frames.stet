@@ -4,6 +4,7 @@ import ../rules/verdict { Verdict }
 import ../rules/words
 import ../studio
 import ./phone { Handset }
+import ./scout { Remedy }
 
 pub view Frames() {
   <section class="frames panel" aria-label="Frames">
@@ -31,6 +32,7 @@ view Banner() {
       <h2>{words.headline(verdict, words.name_of(studio.plan, studio.cue.featured))}</h2>
       <p>{words.reasons(verdict, studio.plan).join(" ")}</p>
     </div>
+    if verdict is :off_table | :covered(_, _) { <Remedy/> }
   </div>
 }
 

@@ -33,5 +33,6 @@ pub view Legend() {
     <li><i class="overlaid"></i>"Under an overlay"</li>
     <li><i class="shadowed"></i>"Behind something"</li>
     <li><i class="outside"></i>"Out of frame"</li>
+    <li><i class="dot"></i>"The featured label passes here"</li>
   </ul>
 }

@@ -1,0 +1,19 @@
+import ./camera { Shape }
+import ./helpers { at, cube, riser, stage_of }
+import ./items { Dimensions }
+import ./phones { Overlay }
+import ./screen { Area }
+
+test "if the whole table is under the comments, only a riser will do, however tight it is" {
+  level = Camera { height: 100, distance: 1000, tilt: 0, lens: 36 }
+  comments = Overlay {
+    kind: :comments,
+    area: Area { left: 0, top: 500, right: 1000, bottom: 1000 },
+  }
+
+  phone = Phone { ..Phone("Classic", Shape { width: 9, height: 16 }), overlays: [comments] }
+  plinth = riser().resized(Dimensions { width: 100, depth: 104, height: 80 })
+  expect clear_spots(stage_of([]), 9, cube(), level, [phone]) == []
+  expect clear_spots(stage_of([(plinth, at(405, 205))]), 9, cube(), level, [phone])
+    == [at(405, 207)]
+}

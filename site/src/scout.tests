@@ -1,0 +1,31 @@
+import test_tabs { css, open_tab }
+import ./helpers { drawn_at, headline }
+
+with test_tabs
+
+test "the button mends each of the sample's faults, and moves nothing else" {
+  tab = open_tab("/")
+  tab.click("Move to a clear spot")
+  expect headline(tab) == "Jasmine tea passes" and not tab.is_visible("Move to a clear spot")
+  expect drawn_at(tab, "Pu'er brick") == (190, 380)
+  tab.click("Turn 3: Wild honey")
+  tab.click("Move to a clear spot")
+  expect tab.texts(css(".turn .badge")) == ["Passes", "Passes", "Passes", "Passes"]
+}
+
+test "the dots leave out the comments and other products, and include a free riser" {
+  tab = open_tab("/")
+  tab.click("Turn 4: Pu'er brick")
+  dots = tab.attribute(css(".clear-spots"), "d") else ""
+
+  // The drawing's y is measured from the back of the table.
+  expect dots.contains("M400 170h0") and dots.contains("M400 290h0")
+  expect not dots.contains("M340 450h0") and not dots.contains("M600 230h0")
+}
+
+test "a featured product that's off the table is brought back" {
+  tab = open_tab("/")
+  tab.press_in("Jasmine tea on the table", "delete")
+  tab.click("Move to a clear spot")
+  expect headline(tab) == "Jasmine tea passes"
+}
