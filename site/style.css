@@ -39,6 +39,7 @@ html, body { background: var(--page) }
 .panel h2 { margin: 0; font-size: 1.02rem }
 
 .workbench { display: grid; grid-template-columns: minmax(0, 1.1fr) minmax(0, 1fr); gap: 12px; align-items: start }
+.column { display: grid; grid-template-columns: minmax(0, 1fr); gap: 12px }
 
 @media (max-width: 900px) {
   .app { padding-inline: 10px }

@@ -1,10 +1,12 @@
 // A planner for a live shopping table, which keeps products clear of the comments.
 import icons { Icon }
 import widgets/shortcuts
+import widgets/toasts
 import widgets/tooltips
 import ./studio
 import ./views/bench { Bench }
 import ./views/frames { Frames }
+import ./views/rig { Rig }
 import ./views/turns { Turns }
 
 type Command = undo | redo
@@ -54,8 +56,12 @@ view Page() {
     </header>
     <main>
       <Turns/>
-      <div class="workbench"><Bench/><Frames/></div>
+      <div class="workbench">
+        <div class="column"><Bench/></div>
+        <div class="column"><Frames/><Rig/></div>
+      </div>
     </main>
+    <toasts.ToastList/>
     <tooltips.Tooltips/>
   </div>
 }

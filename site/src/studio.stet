@@ -2,10 +2,12 @@
 // that it's saved and can be undone.
 import storage
 import extra/undo
+import widgets/toasts
 import ./rules/items { Id }
 import ./rules/plan { Plan }
 import ./rules/samples
 import ./rules/show { Show }
+import ./rules/words
 
 // Undo goes back to the turn in which a change was made, so that it can be seen.
 data Step { plan: Plan, turn_id: Int }
@@ -54,6 +56,19 @@ pub fn commit() {
 pub fn change(make: fn(edit Plan)) {
   preview(make)
   commit()
+}
+
+// Changes a size. That can push things aside in turns that aren't showing, so it's announced.
+pub fn remeasure(make: fn(edit Plan)) {
+  var disturbed = List<Id>()
+  change(plan => {
+    make(edit plan)
+    disturbed = plan.settle()
+  })
+
+  if disturbed.is_empty() { return }
+  names = words.listed(disturbed.map(id => words.name_of(@plan, id)))
+  toasts.show("{names} had to move or come off to make room. Check each turn.", duration: 10s)
 }
 
 pub fn step_back() {

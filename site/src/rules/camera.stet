@@ -36,6 +36,9 @@ pub fn Camera.eye(self, table_width: Int) -> Point {
   Point { x: table_width / 2, y: -@distance, z: @height }
 }
 
+// The angle from the middle of the stream to its top, in radians.
+pub fn Camera.half_view(self) -> F64 { (film_height / 2.0 / F64(@lens)).atan() }
+
 // The stream fills the screen, so a narrower phone loses its sides and a wider one its ends.
 pub fn Camera.projection(self, table_width: Int, shape: Shape) -> Projection {
   ratio = F64(shape.width) / F64(shape.height)

@@ -1,0 +1,47 @@
+import test_tabs { css, open_tab }
+import ./helpers { drawn_at, headline, reasons }
+
+with test_tabs
+
+test "tilting the camera down lifts the label out of the comments" {
+  tab = open_tab("/")
+  tab.type("Tilt down slider", "28")
+  expect headline(tab) == "Jasmine tea passes" and tab.value("Tilt down") == "28"
+  tab.click("Undo")
+  expect headline(tab) == "Jasmine tea doesn't pass" and tab.is_disabled("Undo")
+}
+
+test "a longer lens crops the label on the tall phone first" {
+  tab = open_tab("/")
+  tab.click("Turn 3: Wild honey")
+  tab.type("Lens", "32")
+  tab.press("enter")
+  expect reasons(tab) == "Its label is behind Pu'er brick. Its label is out of frame on Tall."
+}
+
+test "a height is typed in centimeters, and one that's out of range is refused" {
+  tab = open_tab("/")
+  tab.type("Camera height", "20.5")
+  tab.press("enter")
+  expect headline(tab) == "Jasmine tea passes"
+  tab.type("Camera height", "900")
+  tab.press("enter")
+  expect tab.is_visible("Camera height has to be from 5 to 150 cm.")
+  expect tab.value("Camera height") == "20.5"
+}
+
+test "with a very long lens, the page says that there's no clear spot" {
+  tab = open_tab("/")
+  tab.type("Tilt down slider", "70")
+  tab.type("Lens slider", "120")
+  expect tab.is_visible("No clear spot was found. Try a riser, or move the camera.")
+}
+
+test "a smaller table says what it has pushed aside, and Undo puts that back" {
+  tab = open_tab("/")
+  tab.type("Table depth", "47")
+  tab.press("enter")
+  expect tab.is_visible("Tall riser had to move or come off to make room. Check each turn.")
+  tab.click("Undo")
+  expect drawn_at(tab, "Tall riser") == (400, 350)
+}
