@@ -7,6 +7,7 @@ import ./studio
 import ./views/bench { Bench }
 import ./views/frames { Frames }
 import ./views/rig { Rig }
+import ./views/shelf { Shelf }
 import ./views/turns { Turns }
 
 type Command = undo | redo
@@ -57,7 +58,7 @@ view Page() {
     <main>
       <Turns/>
       <div class="workbench">
-        <div class="column"><Bench/></div>
+        <div class="column"><Bench/><Shelf/></div>
         <div class="column"><Frames/><Rig/></div>
       </div>
     </main>

@@ -31,3 +31,8 @@ fn number(tab: BrowserTab, target: Str, attribute: Str) -> Int {
 pub fn headline(tab: BrowserTab) -> Text { tab.texts(css(".verdict h2")).join("") }
 
 pub fn reasons(tab: BrowserTab) -> Text { tab.texts(css(".verdict p")).join("") }
+
+pub fn enter(tab: BrowserTab, field: Str, text: Str) {
+  tab.type(field, text)
+  tab.press("enter")
+}

@@ -1,5 +1,5 @@
 import test_tabs { css, open_tab }
-import ./helpers { drawn_at, headline, reasons }
+import ./helpers { drawn_at, enter, headline, reasons }
 
 with test_tabs
 
@@ -14,18 +14,15 @@ test "tilting the camera down lifts the label out of the comments" {
 test "a longer lens crops the label on the tall phone first" {
   tab = open_tab("/")
   tab.click("Turn 3: Wild honey")
-  tab.type("Lens", "32")
-  tab.press("enter")
+  enter(tab, "Lens", "32")
   expect reasons(tab) == "Its label is behind Pu'er brick. Its label is out of frame on Tall."
 }
 
 test "a height is typed in centimeters, and one that's out of range is refused" {
   tab = open_tab("/")
-  tab.type("Camera height", "20.5")
-  tab.press("enter")
+  enter(tab, "Camera height", "20.5")
   expect headline(tab) == "Jasmine tea passes"
-  tab.type("Camera height", "900")
-  tab.press("enter")
+  enter(tab, "Camera height", "900")
   expect tab.is_visible("Camera height has to be from 5 to 150 cm.")
   expect tab.value("Camera height") == "20.5"
 }
@@ -39,8 +36,7 @@ test "with a very long lens, the page says that there's no clear spot" {
 
 test "a smaller table says what it has pushed aside, and Undo puts that back" {
   tab = open_tab("/")
-  tab.type("Table depth", "47")
-  tab.press("enter")
+  enter(tab, "Table depth", "47")
   expect tab.is_visible("Tall riser had to move or come off to make room. Check each turn.")
   tab.click("Undo")
   expect drawn_at(tab, "Tall riser") == (400, 350)

@@ -12,7 +12,8 @@ pub fn place(stage: Stage, id: Id, item: Item, wish: Spot) -> Stage? {
   none
 }
 
-fn put(stage: Stage, id: Id, item: Item, spot: Spot) -> Stage? {
+// Puts an item on exactly this spot, whether or not it was on the table.
+pub fn put(stage: Stage, id: Id, item: Item, spot: Spot) -> Stage? {
   if stage.pieces.has(id) { return stage.slid(id, spot) }
   var after = stage
   if after.add(id, Piece { item, spot }) { after } else { none }

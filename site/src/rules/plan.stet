@@ -53,6 +53,19 @@ pub fn Plan.put(edit self, turn: Int, id: Id, wish: Spot) -> Bool {
   true
 }
 
+// Returns the turns in which the spot is taken. Those are left as they were.
+pub fn Plan.put_in_every_turn(edit self, id: Id, spot: Spot) -> List<Int> {
+  var blocked = List<Int>()
+  for turn in 0..@turns.size {
+    match placing.put(@stage(turn), id, @items[id], spot) {
+      some(after) => @set_stage(turn, after)
+      none => blocked.push(turn)
+    }
+  }
+
+  blocked
+}
+
 pub fn Plan.take_off(edit self, turn: Int, id: Id) { @set_stage(turn, @stage(turn).without(id)) }
 
 pub fn Plan.middle_for(self, item: Item) -> Spot {

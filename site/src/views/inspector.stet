@@ -1,0 +1,164 @@
+// The picked item's measurements, and its place in this turn.
+import icons { Icon }
+import widgets/toasts
+import ../rules/items { Color, Dimensions, Id, Item, Label }
+import ../rules/stage { Piece, Spot }
+import ../rules/words
+import ../studio
+import ./fields { Measure, NameField }
+
+pub view Inspector(id: Id) {
+  item = studio.plan.items.get(id) else return
+
+  <div class="inspector" role="group" aria-label="Details of {item.name}">
+    <div class="heading">
+      <NameField
+        label="Name"
+        name={item.name}
+        on.set={studio.change(plan => plan.items[id].name = copy value)}
+      />
+      <Swatches id={id} chosen={item.color}/>
+      <button
+        class="ghost icon"
+        aria-label="Delete {item.name}"
+        data-tip="Delete from the whole show"
+        on.click={delete(id)}
+      >
+        <Icon name={icons.trash}/>
+      </button>
+    </div>
+    <Sizes id={id} item={item}/>
+    if studio.cue.stage.pieces.get(id) is some(piece) {
+      <Whereabouts id={id} piece={piece}/>
+    } else {
+      <div class="row">
+        <span class="muted">"It's off the table in this turn."</span>
+        <button on.click={put(id, studio.plan.middle_for(item))}>"Put on the table"</button>
+      </div>
+    }
+  </div>
+}
+
+view Swatches(id: Id, chosen: Color) {
+  <div class="swatches" role="group" aria-label="Color">
+    for color in Color.all {
+      <button
+        class="plain tone-{color.name}"
+        aria-label={color.name}
+        aria-pressed={color == chosen}
+        on.click={studio.change(plan => plan.items[id].color = color)}
+      ></button>
+    }
+  </div>
+}
+
+view Sizes(id: Id, item: Item) {
+  size = item.size
+
+  <div class="measures">
+    <Measure
+      label="Width"
+      amount={size.width}
+      low={10}
+      high={600}
+      on.set={resize(id, Dimensions { ..size, width: value })}
+    />
+    <Measure
+      label="Depth"
+      amount={size.depth}
+      low={10}
+      high={600}
+      on.set={resize(id, Dimensions { ..size, depth: value })}
+    />
+    <Measure
+      label="Height"
+      amount={size.height}
+      low={10}
+      high={600}
+      on.set={resize(id, Dimensions { ..size, height: value })}
+    />
+    if item.label() is some(label) {
+      <Measure
+        label="Label width"
+        amount={label.width}
+        low={10}
+        high={size.width}
+        on.set={relabel(id, Label { ..label, width: value })}
+      />
+      <Measure
+        label="Label height"
+        amount={label.height}
+        low={10}
+        high={size.height}
+        on.set={relabel(id, Label { ..label, height: value })}
+      />
+      <Measure
+        label="Above base"
+        amount={label.lift}
+        low={0}
+        high={size.height - label.height}
+        on.set={relabel(id, Label { ..label, lift: value })}
+      />
+    }
+  </div>
+}
+
+view Whereabouts(id: Id, piece: Piece) {
+  (stage, spot, turn) = (studio.cue.stage, piece.spot, studio.turn)
+
+  <div class="measures">
+    <Measure
+      label="From left"
+      amount={spot.x}
+      low={0}
+      high={stage.table.width}
+      on.set={put(id, Spot { ..spot, x: value })}
+    />
+    <Measure
+      label="From front"
+      amount={spot.y}
+      low={0}
+      high={stage.table.depth}
+      on.set={put(id, Spot { ..spot, y: value })}
+    />
+    <div class="actions">
+      if studio.plan.turns.size > 1 {
+        <button on.click={keep_here(id, spot)}>"Keep here in every turn"</button>
+      }
+      <button on.click={studio.change(plan => plan.take_off(turn, id))}>"Take off"</button>
+    </div>
+  </div>
+}
+
+fn resize(id: Id, size: Dimensions) {
+  studio.remeasure(plan => plan.items[id] = plan.items[id].resized(size))
+}
+
+fn relabel(id: Id, label: Label) {
+  studio.change(plan => plan.items[id] = plan.items[id].relabeled(label))
+}
+
+fn put(id: Id, wish: Spot) {
+  turn = studio.turn
+  studio.change(plan => _ = plan.put(turn, id, wish))
+  if not studio.cue.stage.pieces.has(id) {
+    toasts.show("There's no room for it on the table.", kind: :warning)
+  }
+}
+
+fn keep_here(id: Id, spot: Spot) {
+  var blocked = List<Int>()
+  studio.change(plan => blocked = plan.put_in_every_turn(id, spot))
+  if blocked.is_empty() {
+    toasts.show("{words.name_of(studio.plan, id)} is here in every turn.", kind: :success)
+  } else {
+    turns = words.listed(blocked.map(turn => "turn {turn + 1}"))
+    toasts.show("That spot is taken in {turns}, so nothing changed there.", kind: :warning)
+  }
+}
+
+fn delete(id: Id) {
+  name = words.name_of(studio.plan, id)
+  studio.change(plan => plan.remove_item(id))
+  toasts.show("{name} was deleted from the show. Undo brings it back.")
+}
