@@ -38,10 +38,16 @@ html, body { background: var(--page) }
 .panel { padding: 14px; border: 1px solid var(--border); border-radius: 14px; background: var(--panel) }
 .panel h2 { margin: 0; font-size: 1.02rem }
 
-.workbench { display: grid; grid-template-columns: minmax(0, 1.1fr) minmax(0, 1fr); gap: 12px; align-items: start }
+.hint { margin: 0; color: var(--muted-foreground); text-align: center }
+
+.workbench { display: grid; grid-template-columns: 14.5rem minmax(0, 1.08fr) minmax(0, 1fr); gap: 12px; align-items: start }
 .column { display: grid; grid-template-columns: minmax(0, 1fr); gap: 12px }
 
-@media (max-width: 900px) {
+@media (max-width: 1000px) {
   .app { padding-inline: 10px }
   .workbench { grid-template-columns: minmax(0, 1fr) }
+  /* What changes height during a drag goes below the table, so that the table stays still. */
+  .column { display: contents }
+  .shelf, .rig { order: 1 }
+  .changeover { order: 2 }
 }

@@ -5,6 +5,7 @@ import widgets/toasts
 import widgets/tooltips
 import ./studio
 import ./views/bench { Bench }
+import ./views/changeover { Changeover }
 import ./views/frames { Frames }
 import ./views/rig { Rig }
 import ./views/shelf { Shelf }
@@ -56,8 +57,8 @@ view Page() {
       </div>
     </header>
     <main>
-      <Turns/>
       <div class="workbench">
+        <div class="column"><Turns/><Changeover/></div>
         <div class="column"><Bench/><Shelf/></div>
         <div class="column"><Frames/><Rig/></div>
       </div>

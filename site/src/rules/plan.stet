@@ -90,19 +90,29 @@ pub fn Plan.remove_item(edit self, id: Id) {
 }
 
 // Adds a last turn, in which a product trades places with the one that was featured before it.
-pub fn Plan.add_turn(edit self, featured: Id) {
+// Returns the turn's id.
+pub fn Plan.add_turn(edit self, featured: Id) -> ignorable Int {
   previous = copy @turns[@turns.size - 1]
-  @turns.push(Turn { ..previous, id: unused(@turns.map(turn => turn.id)), featured })
+  id = unused(@turns.map(turn => turn.id))
+  @turns.push(Turn { ..previous, id, featured })
   turn = @turns.size - 1
   vacated = previous.spots.get(featured)
   if previous.featured is some(outgoing) and previous.spots.get(outgoing) is some(spotlight) {
-    if outgoing == featured { return }
     @take_off(turn, outgoing)
     _ = @put(turn, featured, spotlight)
     if vacated is some(spot) { _ = @put(turn, outgoing, spot) }
   } else if vacated is none {
     _ = @put(turn, featured, @middle_for(@items[featured]))
   }
+
+  id
+}
+
+pub fn Plan.move_turn(edit self, id: Int, to: Int) {
+  var turns = copy @turns
+  moved = turns.remove(turns.find_where(turn => turn.id == id) else return)
+  turns.insert(to, moved)
+  @turns = turns
 }
 
 fn unused(ids: [Int]) -> Int {

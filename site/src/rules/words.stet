@@ -1,6 +1,9 @@
 // What the page and the printout say about a show.
 import ./items { Id }
+import ./marks { Mark, mark_under }
+import ./moves { Move }
 import ./plan { Plan }
+import ./show { Cue }
 import ./verdict { Trouble, Verdict }
 
 pub fn name_of(plan: Plan, id: Id?) -> Text { plan.items[id else return "No product"].name }
@@ -59,6 +62,29 @@ pub fn status(verdict: Verdict) -> Str {
     :covered(_, troubles) if troubles.any(it => not it.overlays.is_empty()) => "Covered"
     :covered(_, _) => "Out of frame"
   }
+}
+
+pub fn instruction(move: Move, cue: Cue, marks: Map<Mark, Text>) -> Text {
+  // If a riser slides under a product that stays still, the crew mustn't carry that along.
+  riser = cue.before.pieces.get(move.id)
+  staying = cue.before.pieces.filter(
+    (id, piece) => riser?.carries(piece) == true and cue.moves.all(it => it.id != id)
+  )
+  if staying.is_empty() { return order(move, cue, marks) }
+  "{order(move, cue, marks)} Leave {listed(staying.map((_, piece) => piece.item.name))} in place."
+}
+
+fn order(move: Move, cue: Cue, marks: Map<Mark, Text>) -> Text {
+  piece = cue.stage.pieces.get(move.id)
+    else return "Take {cue.before.pieces[move.id].item.name} off the table."
+  to = mark_under(piece, cue.stage)
+  riser = to.riser.map(id => cue.stage.pieces[id].item.name)
+  destination = if riser is some(name) { "{marks[to]} on {name}" } else { marks[to] }
+
+  was = cue.before.pieces.get(move.id) else return "Put {piece.item.name} at {destination}."
+  from = mark_under(was, cue.before)
+  if from == to and riser is some(name) { return "{piece.item.name} rides along on {name}." }
+  "Move {piece.item.name} from {marks[from]} to {destination}."
 }
 
 pub fn listed(names: [Text]) -> Text {

@@ -3,7 +3,8 @@ import ./board { Board }
 import ./light { Legend }
 
 pub view Bench() {
-  <section class="panel" aria-label="Table">
+  <section class="bench panel" aria-label="Table">
+    <p class="hint">"Drag products and risers, or click one and use the arrow keys."</p>
     <Board/>
     <Legend/>
   </section>

@@ -1,7 +1,7 @@
 .rig { display: flex; flex-wrap: wrap; align-items: center; gap: 12px 20px }
-.settings { display: grid; flex: 2 1 22rem; grid-template-columns: repeat(2, minmax(0, 1fr)); gap: 4px 20px }
+.settings { display: grid; flex: 3 1 15rem; grid-template-columns: repeat(2, minmax(0, 1fr)); gap: 4px 14px }
 
-figure { flex: 1 1 11rem; max-width: 15rem; margin: 0 auto }
+figure { flex: 2 1 9rem; max-width: 15rem; margin: 0 auto }
 figcaption { margin-top: 4px; font-size: 0.8rem; line-height: 1.25 }
 svg { display: block; width: 100%; border-radius: 8px; background: var(--page) }
 .stand { stroke: var(--muted-foreground); stroke-width: 2; vector-effect: non-scaling-stroke }

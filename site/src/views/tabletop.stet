@@ -8,7 +8,7 @@ pub data Paper { pen: F64, left: F64, top: F64, width: F64, height: F64 }
 
 pub fn Paper.around(table: Table) -> Paper {
   (width, depth) = (F64(table.width), F64(table.depth))
-  pen = max(width / 660.0, depth / 440.0)
+  pen = max(width / 540.0, depth / 400.0)
   Paper {
     pen,
     left: -34.0 * pen,

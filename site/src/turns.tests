@@ -1,0 +1,88 @@
+import test_tabs { BrowserTab, css, open_tab }
+import ./helpers { drag, drawn_at, enter, headline }
+
+with test_tabs
+
+fn moves(tab: BrowserTab) -> List<Text> { tab.texts(css(".changeover li")) }
+
+test "each turn lists its moves, by tape mark" {
+  tab = open_tab("/")
+  expect moves(tab) == [
+    "Put Tall riser at E.",
+    "Put Low riser at F.",
+    "Put Jasmine tea at A.",
+    "Put Mooncakes at B on Tall riser.",
+    "Put Wild honey at C on Low riser.",
+    "Put Pu'er brick at D.",
+  ]
+  tab.click("Turn 2: Mooncakes")
+  expect moves(tab) == ["Move Jasmine tea from A to G."]
+  tab.click("Turn 4: Pu'er brick")
+  expect moves(tab)
+    == ["Take Mooncakes off the table.", "Move Pu'er brick from H to B on Tall riser."]
+  expect tab.texts(css(".turn small")) == ["6 moves", "1 move", "1 move", "2 moves"]
+}
+
+test "dragging a product back to its old mark drops the move, and adds one to the next turn" {
+  tab = open_tab("/")
+  tab.click("Turn 2: Mooncakes")
+  drag(tab, (170, 290), (334, 147))
+  expect moves(tab) == [] and tab.is_visible("Nothing moves.")
+  expect tab.texts(css(".turn small")) == ["6 moves", "0 moves", "2 moves", "2 moves"]
+}
+
+test "a product rides along on its riser, and comes down when the riser goes" {
+  tab = open_tab("/")
+  tab.click("Turn 2: Mooncakes")
+  tab.press_in("Low riser on the table", "down")
+  expect moves(tab) == [
+    "Move Low riser from F to H.",
+    "Move Jasmine tea from A to G.",
+    "Wild honey rides along on Low riser.",
+  ]
+  tab.click("Take off")
+  expect moves(tab) == [
+    "Take Low riser off the table.",
+    "Move Jasmine tea from A to G.",
+    "Move Wild honey from C to H.",
+  ]
+}
+
+test "a product that stays still while its riser slides isn't a move" {
+  tab = open_tab("/")
+  tab.click("Turn 2: Mooncakes")
+  tab.press_in("Low riser on the table", "down")
+  tab.press_in("Wild honey on the table", "up")
+  expect moves(tab)
+    == ["Move Low riser from F to I. Leave Wild honey in place.", "Move Jasmine tea from A to G."]
+}
+
+test "a new turn brings its product to where the last one stood" {
+  tab = open_tab("/")
+  tab.click("Add a turn")
+  tab.click("Feature Wild honey")
+  expect headline(tab) == "Wild honey passes" and tab.is_visible("From turn 4 to turn 5")
+  expect moves(tab)
+    == ["Move Wild honey from C to B on Tall riser.", "Move Pu'er brick from B to C on Low riser."]
+}
+
+test "removing a turn joins the moves on either side of it" {
+  tab = open_tab("/")
+  tab.click("Turn 2: Mooncakes")
+  tab.click("Remove turn 2")
+  tab.click("Turn 2: Wild honey")
+  expect moves(tab) == ["Move Jasmine tea from A to G.", "Move Pu'er brick from D to H."]
+  tab.click("Remove turn 2")
+  tab.click("Remove turn 1")
+  expect tab.texts(css(".turn b")) == ["Pu'er brick"] and not tab.is_visible("Remove turn 1")
+}
+
+test "reordering the turns keeps each one's table, and works out the moves again" {
+  tab = open_tab("/")
+  tab.press_in("Move Jasmine tea", "space")
+  tab.press("down")
+  tab.press("space")
+  expect tab.texts(css(".turn b")) == ["Mooncakes", "Jasmine tea", "Wild honey", "Pu'er brick"]
+  expect drawn_at(tab, "Jasmine tea") == (330, 110)
+  expect moves(tab) == ["Move Jasmine tea from A to G."]
+}
