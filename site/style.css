@@ -30,7 +30,8 @@ html, body { background: var(--page) }
 .tone-wood { --tone: #c79e6b; --on-tone: #43290b }
 
 .app { max-width: 1680px; margin-inline: auto; padding: 0 20px 24px }
-.app > main { display: grid; grid-template-columns: minmax(0, 1fr); gap: 12px; padding: 0; max-width: none }
+.app > main { padding: 0; max-width: none }
+.app [role=tabpanel] { margin: 0; padding: 0 }
 
 .top-bar { display: flex; flex-wrap: wrap; align-items: center; gap: 8px 28px; padding-block: 10px }
 .top-bar h1 { margin: 0; font-size: 1.15rem; letter-spacing: -0.01em }

@@ -1,15 +1,17 @@
 // A planner for a live shopping table, which keeps products clear of the comments.
 import icons { Icon }
 import widgets/shortcuts
+import widgets/tabs
 import widgets/toasts
 import widgets/tooltips
 import ./studio
 import ./views/bench { Bench }
-import ./views/changeover { Changeover }
-import ./views/frames { Frames }
-import ./views/rig { Rig }
-import ./views/shelf { Shelf }
-import ./views/turns { Turns }
+import ./views/handsets { Handsets }
+
+table Screen | label: Str {
+  table      | "Table"
+  phones     | "Phones"
+}
 
 type Command = undo | redo
 
@@ -27,6 +29,7 @@ fn run(command: Command) {
 }
 
 view Page() {
+  var screen = Screen.table
   var listener = shortcuts.Listener()
 
   <div
@@ -35,6 +38,15 @@ view Page() {
   >
     <header class="top-bar">
       <h1>"Products Clear of the Comments"</h1>
+      <tabs.Tabs
+        id="screens"
+        aria-label="Screens"
+        items={Screen.all}
+        selected={@screen}
+        on.select={@screen = value}
+      >
+        view label(choice) { {choice.label} }
+      </tabs.Tabs>
       <div class="row end">
         <button
           class="ghost icon"
@@ -57,11 +69,12 @@ view Page() {
       </div>
     </header>
     <main>
-      <div class="workbench">
-        <div class="column"><Turns/><Changeover/></div>
-        <div class="column"><Bench/><Shelf/></div>
-        <div class="column"><Frames/><Rig/></div>
-      </div>
+      <tabs.Panel id="screens">
+        match @screen {
+          :table => <Bench/>
+          :phones => <Handsets/>
+        }
+      </tabs.Panel>
     </main>
     <toasts.ToastList/>
     <tooltips.Tooltips/>

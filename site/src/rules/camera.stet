@@ -17,6 +17,8 @@ pub type Side = Int where 1 <= it <= 9999
 pub data Shape is Json { width: Side, height: Side }
   where width <= height <= 3 * width, "must be 1 to 3 times as tall as it's wide"
 
+pub fn Shape.ratio(self) -> F64 { F64(@width) / F64(@height) }
+
 // Places on a screen are in thousandths of its width and height, from its top left corner.
 pub const screen_size = 1000
 pub const screen_middle = 500
@@ -41,7 +43,7 @@ pub fn Camera.half_view(self) -> F64 { (film_height / 2.0 / F64(@lens)).atan() }
 
 // The stream fills the screen, so a narrower phone loses its sides and a wider one its ends.
 pub fn Camera.projection(self, table_width: Int, shape: Shape) -> Projection {
-  ratio = F64(shape.width) / F64(shape.height)
+  ratio = shape.ratio()
   zoom = F64(screen_size * @lens) / min(film_width, film_height * ratio)
   tilt = F64(@tilt).to_radians()
   Projection {

@@ -3,6 +3,7 @@ import ../rules/items { Id }
 import ../rules/placing
 import ../rules/stage { Piece, Spot }
 import ../studio
+import ./interruptions { Interruptions }
 import ./light { Light }
 import ./scout { ClearSpots }
 import ./tabletop { Footprint, Paper, Rulers, Tape, Thing }
@@ -89,21 +90,6 @@ fn nudge(id: Id, dx: Int, dy: Int) {
 }
 
 pub view Board() {
-  // Escape ends a drag wherever the focus is.
-  task hear_escape {
-    run while @grip is not none
-
-    await Window.wait_for_key("Escape")
-    abandon()
-  }
-
-  task let_go_on_leaving {
-    loop {
-      await Window.wait_for(["blur"])
-      abandon()
-    }
-  }
-
   stage = studio.cue.stage
 
   <svg
@@ -128,6 +114,7 @@ pub view Board() {
     <Marks are_on_risers={true}/>
     <Pieces are_risers={false}/>
   </svg>
+  if @grip is not none { <Interruptions on.interrupt={abandon()}/> }
 }
 
 view Pieces(are_risers: Bool) {

@@ -12,7 +12,7 @@ pub view Frames() {
     <div class="handsets">
       for index, phone in studio.plan.phones key index {
         if not phone.is_chosen { continue }
-        <figure style.--ratio={F64(phone.shape.width) / F64(phone.shape.height)}>
+        <figure style.--ratio={phone.shape.ratio()}>
           <Handset phone={phone} index={index} cue={studio.cue} camera={studio.plan.camera}/>
           <figcaption>
             <b>{phone.name}</b><Badge verdict={studio.cue.verdict.on_phone(index)}/>
@@ -23,7 +23,7 @@ pub view Frames() {
   </section>
 }
 
-view Banner() {
+pub view Banner() {
   verdict = studio.cue.verdict
 
   <div class="verdict {tone(verdict)}" role="status">

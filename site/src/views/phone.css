@@ -1,5 +1,5 @@
 .handset {
-  --featured: var(--fail);
+  --featured: none;
   /* The overlays are sized by this, as an app's are by points. */
   --point: min(100cqw / 390, 100cqh / 667);
   container-type: size;
@@ -13,7 +13,8 @@
   user-select: none;
   print-color-adjust: exact;
 }
-.handset.passing { --featured: var(--pass) }
+.handset.checked { --featured: var(--fail) }
+.handset.checked.passing { --featured: var(--pass) }
 
 .overlay {
   position: absolute;

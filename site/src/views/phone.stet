@@ -9,8 +9,9 @@ import ./scene { Scene }
 pub view Handset(phone: Phone, index: Int, cue: Cue, camera: Camera, children: view() = view() {}) {
   <div
     class="handset"
+    class.checked={phone.is_chosen}
     class.passing={cue.verdict.on_phone(index) is :clear}
-    style.--ratio={F64(phone.shape.width) / F64(phone.shape.height)}
+    style.--ratio={phone.shape.ratio()}
   >
     <Scene cue={cue} projection={camera.projection(cue.stage.table.width, phone.shape)}/>
     for at, overlay in phone.overlays key at {

@@ -1,0 +1,116 @@
+// One phone at a large size, with the tools for its overlays.
+import icons { Icon }
+import ../rules/phones { Overlay, OverlayKind, Phone }
+import ../rules/screen { Area }
+import ../studio
+import ./fields { Measure }
+import ./frames { Banner }
+import ./phone { Handset }
+import ./sketch { Sketch }
+
+pub view OverlayEditor(index: Int, phone: Phone) {
+  var kind = OverlayKind.comments
+  var picked: Int? = none
+
+  fn add() {
+    overlay = Overlay { kind: @kind, area: Area { left: 350, top: 420, right: 650, bottom: 580 } }
+    @picked = phone.overlays.size
+    studio.change(plan => plan.phones[index].overlays.push(overlay))
+  }
+
+  fn remove(at: Int) {
+    @picked = none
+    studio.change(plan => _ = plan.phones[index].overlays.remove(at))
+  }
+
+  <section class="easel panel" aria-label="Screen of {phone.name}">
+    <p class="hint">
+      "Drag on the picture to draw. Drag an overlay to move it, or a corner to resize it."
+    </p>
+    <div class="stand" style.--ratio={phone.shape.ratio()}>
+      <Handset phone={phone} index={index} cue={studio.cue} camera={studio.plan.camera}>
+        <Sketch phone={index} kind={@kind} picked={edit @picked}/>
+      </Handset>
+    </div>
+  </section>
+  <section class="tools panel" aria-label="Overlays">
+    <h2>"Overlays on {phone.name}"</h2>
+    <div class="drawing">
+      <label>
+        "What to draw"
+        <select value={edit @kind}>
+          for choice in OverlayKind.all { <option value={choice.name}>{choice.label}</option> }
+        </select>
+      </label>
+      <button on.click={add()}><Icon name={icons.plus}/>"Add in the middle"</button>
+    </div>
+    if phone.overlays.is_empty() {
+      <p class="muted">"Nothing covers the stream on this phone."</p>
+    }
+    <ul>
+      for at, overlay in phone.overlays key at {
+        name = "{overlay.kind.label}, overlay {at + 1}"
+        <li class.picked={@picked == at}>
+          <button
+            class="plain"
+            aria-label="Pick {name}"
+            aria-pressed={@picked == at}
+            on.click={@picked = at}
+          >
+            {overlay.kind.label}
+            if studio.cue.verdict.blames(index, at) {
+              <span class="badge danger">"Covers the label"</span>
+            }
+          </button>
+          <button class="ghost icon small" aria-label="Remove {name}" on.click={remove(at)}>
+            <Icon name={icons.x}/>
+          </button>
+          if @picked == at {
+            <Edges
+              area={overlay.area}
+              on.set={studio.change(plan => plan.phones[index].overlays[at].area = value)}
+            />
+          }
+        </li>
+      }
+    </ul>
+    <Banner/>
+  </section>
+}
+
+view Edges(area: Area, on.set: Area) {
+  <div class="edges">
+    <Measure
+      label="Left"
+      amount={area.left}
+      low={0}
+      high={area.right - 1}
+      unit={:percent}
+      on.set={on.set(Area { ..area, left: value })}
+    />
+    <Measure
+      label="Right"
+      amount={area.right}
+      low={area.left + 1}
+      high={1000}
+      unit={:percent}
+      on.set={on.set(Area { ..area, right: value })}
+    />
+    <Measure
+      label="Top"
+      amount={area.top}
+      low={0}
+      high={area.bottom - 1}
+      unit={:percent}
+      on.set={on.set(Area { ..area, top: value })}
+    />
+    <Measure
+      label="Bottom"
+      amount={area.bottom}
+      low={area.top + 1}
+      high={1000}
+      unit={:percent}
+      on.set={on.set(Area { ..area, bottom: value })}
+    />
+  </div>
+}
