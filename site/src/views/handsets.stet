@@ -1,11 +1,21 @@
 // The phone shapes: which are checked, and which is having its overlays drawn.
+import icons { Icon }
+import ../rules/phones { Phone }
 import ../studio
+import ./new_phone { NewPhone }
 import ./overlays { OverlayEditor }
 
 var wanted = 0
 live open = min(@wanted, studio.plan.phones.size - 1)
 
 pub view Handsets() {
+  var is_adding = false
+
+  fn add(phone: Phone) {
+    (@is_adding, @wanted) = (false, studio.plan.phones.size)
+    studio.change(plan => plan.phones.push(phone))
+  }
+
   <div class="workbench">
     <section class="shapes panel" aria-label="Phone shapes">
       <h2>"Phone shapes"</h2>
@@ -33,9 +43,15 @@ pub view Handsets() {
           </li>
         }
       </ul>
+      <button on.click={@is_adding = true}><Icon name={icons.plus}/>"Add a shape"</button>
     </section>
     if studio.plan.phones.get(@open) is some(phone) {
-      <OverlayEditor key={@open} index={@open} phone={phone}/>
+      <OverlayEditor key="{@open} {phone.name}" index={@open} phone={phone}/>
+    } else {
+      <p class="empty panel">"Add a phone shape to check your labels on."</p>
     }
   </div>
+  if @is_adding {
+    <NewPhone taken={studio.plan.phones.map(phone => phone.name)} on.add={add(value)} on.close={@is_adding = false}/>
+  }
 }

@@ -1,5 +1,7 @@
 .easel, .tools { display: grid; grid-template-columns: minmax(0, 1fr); gap: 10px }
-.stand { width: min(100%, var(--ratio) * max(100dvh - 170px, 420px)); margin-inline: auto }
+.stand { width: min(100%, var(--ratio) * max(100dvh - 170px, 420px)); margin-inline: auto; padding: 0; border: 0 }
+.tracing { position: absolute; inset: 0; width: 100%; height: 100% }
+header { display: flex; align-items: center; justify-content: space-between }
 
 .drawing { display: flex; align-items: end; gap: 8px }
 .drawing label { flex: 1 }

@@ -1,5 +1,6 @@
 // One phone at a large size, with the tools for its overlays.
 import icons { Icon }
+import uploads
 import ../rules/phones { Overlay, OverlayKind, Phone }
 import ../rules/screen { Area }
 import ../studio
@@ -11,6 +12,7 @@ import ./sketch { Sketch }
 pub view OverlayEditor(index: Int, phone: Phone) {
   var kind = OverlayKind.comments
   var picked: Int? = none
+  var screenshot: File? = none
 
   fn add() {
     overlay = Overlay { kind: @kind, area: Area { left: 350, top: 420, right: 650, bottom: 580 } }
@@ -27,14 +29,20 @@ pub view OverlayEditor(index: Int, phone: Phone) {
     <p class="hint">
       "Drag on the picture to draw. Drag an overlay to move it, or a corner to resize it."
     </p>
-    <div class="stand" style.--ratio={phone.shape.ratio()}>
+    <uploads.DropZone class="stand" style.--ratio={phone.shape.ratio()} on.files={@screenshot = value.first()}>
       <Handset phone={phone} index={index} cue={studio.cue} camera={studio.plan.camera}>
+        if @screenshot is some(file) { <img class="tracing" file={file} alt=""/> }
         <Sketch phone={index} kind={@kind} picked={edit @picked}/>
       </Handset>
-    </div>
+    </uploads.DropZone>
   </section>
   <section class="tools panel" aria-label="Overlays">
-    <h2>"Overlays on {phone.name}"</h2>
+    <header>
+      <h2>"Overlays on {phone.name}"</h2>
+      <button class="ghost icon" aria-label="Delete {phone.name}" data-tip="Delete this phone shape" on.click={studio.change(plan => _ = plan.phones.remove(index))}>
+        <Icon name={icons.trash}/>
+      </button>
+    </header>
     <div class="drawing">
       <label>
         "What to draw"
@@ -74,6 +82,13 @@ pub view OverlayEditor(index: Int, phone: Phone) {
         </li>
       }
     </ul>
+    if @screenshot is none {
+      <uploads.FileButton accept="image/*" multiple={false} on.files={@screenshot = value.first()}>
+        <Icon name={icons.image}/>"Trace over a screenshot of your app"
+      </uploads.FileButton>
+    } else {
+      <button on.click={@screenshot = none}>"Hide the screenshot"</button>
+    }
     <Banner/>
   </section>
 }
