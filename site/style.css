@@ -52,3 +52,9 @@ html, body { background: var(--page) }
   .shelf, .rig { order: 1 }
   .changeover { order: 2 }
 }
+
+@media print {
+  html, body { background: none }
+  .app { padding: 0 }
+  .top-bar { display: none }
+}

@@ -7,10 +7,12 @@ import widgets/tooltips
 import ./studio
 import ./views/bench { Bench }
 import ./views/handsets { Handsets }
+import ./views/sheet { RunSheet }
 
 table Screen | label: Str {
   table      | "Table"
   phones     | "Phones"
+  sheet      | "Run sheet"
 }
 
 type Command = undo | redo
@@ -73,6 +75,7 @@ view Page() {
         match @screen {
           :table => <Bench/>
           :phones => <Handsets/>
+          :sheet => <RunSheet/>
         }
       </tabs.Panel>
     </main>

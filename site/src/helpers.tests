@@ -1,5 +1,14 @@
 // Steps that the page tests share. They take the table to be the sample's, which is 55 cm deep.
-import test_tabs { BrowserTab, css }
+import json
+import test_tabs { BrowserTab, css, open_blank_tab }
+import ./rules/plan { Plan }
+
+pub fn open_plan(plan: Plan) -> BrowserTab {
+  tab = open_blank_tab()
+  tab.store(:local, "plan", json.encode(plan))
+  tab.visit("/")
+  tab
+}
 
 pub fn point_on_table(tab: BrowserTab, x: Int, y: Int) {
   tab.point_at(css(".board"), F64(x), F64(550 - y))

@@ -1,6 +1,6 @@
 // A plan, worked out turn by turn. Both the screen and the printout are drawn from this.
 import ./items { Id }
-import ./marks { Mark, lettered, marks_for }
+import ./marks { Mark, lettered, mark_under, marks_for }
 import ./moves { Move, moves_between }
 import ./plan { Plan }
 import ./stage { Stage }
@@ -29,4 +29,16 @@ pub fn Show.of(plan: Plan) -> Show {
   }
 
   Show { marks: lettered(marks_for(cues.map(cue => cue.stage))), cues }
+}
+
+// The items that stand on a mark in any turn.
+pub fn Show.users_of(self, mark: Mark) -> List<Id> {
+  var users = Set<Id>()
+  for cue in @cues {
+    for id, piece in cue.stage.pieces {
+      if mark_under(piece, cue.stage) == mark { users.add(id) }
+    }
+  }
+
+  users.keys()
 }

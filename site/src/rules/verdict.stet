@@ -42,6 +42,12 @@ pub fn Verdict.on_phone(self, phone: Int) -> Verdict {
   if hidden_by.is_empty() and own.is_empty() { :clear } else { :covered(hidden_by, own) }
 }
 
+// If there's room for only one picture, it should be of a phone that has the trouble.
+pub fn Verdict.phone_to_show(self, phones: [Phone]) -> Int? {
+  if self is :covered(_, troubles) and troubles.first() is some(trouble) { return trouble.phone }
+  phones.find_where(phone => phone.is_chosen)
+}
+
 pub fn Verdict.blames(self, phone: Int, overlay: Int) -> Bool {
   self is :covered(_, troubles)
     and troubles.any(it => it.phone == phone and it.overlays.has(overlay))

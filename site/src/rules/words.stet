@@ -3,7 +3,7 @@ import ./items { Id }
 import ./marks { Mark, mark_under }
 import ./moves { Move }
 import ./plan { Plan }
-import ./show { Cue }
+import ./show { Cue, Show }
 import ./verdict { Trouble, Verdict }
 
 pub fn name_of(plan: Plan, id: Id?) -> Text { plan.items[id else return "No product"].name }
@@ -86,6 +86,21 @@ fn order(move: Move, cue: Cue, marks: Map<Mark, Text>) -> Text {
   if from == to and riser is some(name) { return "{piece.item.name} rides along on {name}." }
   "Move {piece.item.name} from {marks[from]} to {destination}."
 }
+
+pub fn tally(show: Show) -> Text {
+  var failing = List<Text>()
+  for index, cue in show.cues {
+    if cue.verdict is not :clear { failing.push("{index + 1}") }
+  }
+
+  if failing.is_empty() { return "Every turn passes." }
+  passing = show.cues.size - failing.size
+  verb = if passing == 1 { "passes" } else { "pass" }
+  which = if failing.size == 1 { "turn" } else { "turns" }
+  "{passing} of {show.cues.size.with_noun("turn", "turns")} {verb}. Look again at {which} {listed(failing)}."
+}
+
+pub fn cm(millimeters: Int) -> Text { "{F64(millimeters) / 10.0}" }
 
 pub fn listed(names: [Text]) -> Text {
   if names.size < 2 { return names.join("") }

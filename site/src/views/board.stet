@@ -98,8 +98,8 @@ pub view Board() {
     role="group"
     aria-label="The table from above"
     tabindex="-1"
-    viewBox="{@paper.left} {@paper.top} {@paper.width} {@paper.height}"
-    style.--ratio={@paper.width / @paper.height}
+    viewBox={@paper.view_box()}
+    style.--ratio={@paper.ratio()}
     on.pointerdown={grab(event)}
     on.pointermove={drag(event)}
     on.pointerup={release(event)}

@@ -52,6 +52,10 @@ pub view Handsets() {
     }
   </div>
   if @is_adding {
-    <NewPhone taken={studio.plan.phones.map(phone => phone.name)} on.add={add(value)} on.close={@is_adding = false}/>
+    <NewPhone
+      taken={studio.plan.phones.map(phone => phone.name)}
+      on.add={add(value)}
+      on.close={@is_adding = false}
+    />
   }
 }

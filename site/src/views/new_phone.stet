@@ -27,7 +27,9 @@ pub view NewPhone(taken: List<Text>, on.add: Phone, on.close) {
   <dialog.Dialog aria-label="New phone shape" on.close={on.close()}>
     <form on.submit={submit()}>
       <h2>"New phone shape"</h2>
-      <p class="muted">"Give the size of a screenshot from it. It starts with typical overlays, for you to adjust."</p>
+      <p class="muted">
+        "Give the size of a screenshot from it. It starts with typical overlays, for you to adjust."
+      </p>
       <label>"Phone's name" <input maxlength="40" value={edit @name}/></label>
       <label>"Width in pixels" <input inputmode="numeric" value={edit @width}/></label>
       <label>"Height in pixels" <input inputmode="numeric" value={edit @height}/></label>

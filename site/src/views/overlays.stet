@@ -29,7 +29,11 @@ pub view OverlayEditor(index: Int, phone: Phone) {
     <p class="hint">
       "Drag on the picture to draw. Drag an overlay to move it, or a corner to resize it."
     </p>
-    <uploads.DropZone class="stand" style.--ratio={phone.shape.ratio()} on.files={@screenshot = value.first()}>
+    <uploads.DropZone
+      class="stand"
+      style.--ratio={phone.shape.ratio()}
+      on.files={@screenshot = value.first()}
+    >
       <Handset phone={phone} index={index} cue={studio.cue} camera={studio.plan.camera}>
         if @screenshot is some(file) { <img class="tracing" file={file} alt=""/> }
         <Sketch phone={index} kind={@kind} picked={edit @picked}/>
@@ -39,7 +43,12 @@ pub view OverlayEditor(index: Int, phone: Phone) {
   <section class="tools panel" aria-label="Overlays">
     <header>
       <h2>"Overlays on {phone.name}"</h2>
-      <button class="ghost icon" aria-label="Delete {phone.name}" data-tip="Delete this phone shape" on.click={studio.change(plan => _ = plan.phones.remove(index))}>
+      <button
+        class="ghost icon"
+        aria-label="Delete {phone.name}"
+        data-tip="Delete this phone shape"
+        on.click={studio.change(plan => _ = plan.phones.remove(index))}
+      >
         <Icon name={icons.trash}/>
       </button>
     </header>

@@ -18,6 +18,9 @@ pub fn Paper.around(table: Table) -> Paper {
   }
 }
 
+pub fn Paper.view_box(self) -> Text { "{@left} {@top} {@width} {@height}" }
+pub fn Paper.ratio(self) -> F64 { @width / @height }
+
 pub view Rulers(table: Table, pen: F64) {
   spacing = if pen > 2.5 { 200 } else { 100 }
 
@@ -95,8 +98,8 @@ view Name(name: Str, x: Int, y: F64, width: Int, height: Int, pen: F64) {
 // A strip of tape. The middle of its far edge is the mark.
 pub view Tape(letter: Str, spot: Spot, depth: Int, pen: F64) {
   <g class="tape" transform="translate({spot.x} {depth - spot.y}) scale({pen})">
-    <path d="M-13 0H13V15H-13Z"/>
+    <path d="M-11 0H11V15H-11Z"/>
     <path class="notch" d="M0 0L3 3H-3Z"/>
-    <text y="9" font-size="10">{letter}</text>
+    <text y="9.5" font-size="9.5">{letter}</text>
   </g>
 }

@@ -1,0 +1,62 @@
+import test_tabs { css, open_tab }
+import ./helpers { enter, open_plan }
+import ./rules/samples
+import ./rules/stage { Spot }
+
+with test_tabs
+
+test "the sheet gives the camera's setup, and each mark's measurements" {
+  tab = open_tab("/")
+  enter(tab, "From left", "33.5")
+  tab.click("Run sheet")
+  expect tab.texts(css(".setup dd")) == ["80 × 55 cm", "36 cm", "40 cm", "20°", "26 mm"]
+  expect tab.texts(css("tbody td")).chunks(5).map(row => row.join(" | ")) == [
+    "A | Table | 33.5 | 11 | Jasmine tea",
+    "B | Tall riser | 10 | 3 | Mooncakes and Pu'er brick",
+    "C | Low riser | 9 | 2 | Wild honey",
+    "D | Table | 19 | 38 | Pu'er brick",
+    "E | Table | 40 | 35 | Tall riser",
+    "F | Table | 60 | 30 | Low riser",
+    "G | Table | 17 | 25 | Jasmine tea",
+    "H | Table | 53 | 18 | Pu'er brick",
+  ]
+  expect tab.texts(css(".tags span"))[..4]
+    == ["Table", "→ 33.5 ↑ 11 cm", "Tall riser", "→ 10 ↑ 3 cm"]
+
+  // The map leaves out the marks that are on risers.
+  expect tab.texts(css(".mark-map .tape text")) == ["A", "D", "E", "F", "G", "H"]
+  expect tab.count(css(`.mark-map .tape[transform^="translate(335 440)"]`)) == 1
+}
+
+test "the sheet has every turn's moves, and shows a failing turn on a phone where it fails" {
+  tab = open_tab("/")
+  tab.click("Run sheet")
+  expect tab.texts(css(".tally")) == ["2 of 4 turns pass. Look again at turns 1 and 3."]
+  expect tab.texts(css(`[aria-label="Turn 3"] li`)) == ["Move Pu'er brick from D to H."]
+  expect tab.texts(css(`[aria-label="Turn 4"] .tape text`)) == ["G", "C", "B", "E", "F"]
+  expect tab.count(css(".turn-card li")) == 10
+  expect tab.texts(css(".turn-card figcaption")) == ["Classic", "Tall", "Tall", "Tall"]
+}
+
+test "the printout has the sheet and none of the controls" {
+  tab = open_tab("/")
+  tab.click("Run sheet")
+  enter(tab, "Title", "Double Eleven")
+  expect tab.is_visible("Print") and tab.is_visible("Undo")
+  tab.set_printing(true)
+  expect tab.texts(css(".title")) == ["Double Eleven"] and tab.count(css("tbody tr")) == 8
+  expect not tab.is_visible("Print") and not tab.is_visible("Undo")
+}
+
+test "a long list of marks is printed whole" {
+  var plan = samples.bare_table()
+  for index in 0..120 {
+    id = plan.add_item(0, samples.product("Sachet {index}", :rose, 20, 20, 30))
+    expect plan.put(0, id, Spot { x: 20 + index % 20 * 30, y: index / 20 * 30 })
+  }
+
+  tab = open_plan(plan)
+  tab.click("Run sheet")
+  tab.set_printing(true)
+  expect tab.count(css("tbody tr")) == 120 and tab.is_visible(css("td", text: "DP"))
+}
