@@ -34,6 +34,8 @@ html, body { background: var(--page) }
 .app [role=tabpanel] { margin: 0; padding: 0 }
 
 .top-bar { display: flex; flex-wrap: wrap; align-items: center; gap: 8px 28px; padding-block: 10px }
+.top-bar .tools { --gap: 2px }
+.app > .alert { margin: 0 0 12px }
 .top-bar h1 { margin: 0; font-size: 1.15rem; letter-spacing: -0.01em }
 
 .panel { padding: 14px; border: 1px solid var(--border); border-radius: 14px; background: var(--panel) }
@@ -56,5 +58,5 @@ html, body { background: var(--page) }
 @media print {
   html, body { background: none }
   .app { padding: 0 }
-  .top-bar { display: none }
+  .top-bar, .app > .alert { display: none }
 }

@@ -6,6 +6,7 @@ import widgets/toasts
 import widgets/tooltips
 import ./studio
 import ./views/bench { Bench }
+import ./views/files { FileTools }
 import ./views/handsets { Handsets }
 import ./views/sheet { RunSheet }
 
@@ -49,7 +50,8 @@ view Page() {
       >
         view label(choice) { {choice.label} }
       </tabs.Tabs>
-      <div class="row end">
+      <div class="tools row end">
+        <FileTools/>
         <button
           class="ghost icon"
           aria-label="Undo"
@@ -70,6 +72,11 @@ view Page() {
         </button>
       </div>
     </header>
+    if studio.has_save_failed {
+      <p class="alert danger" role="alert">"This browser couldn't save your changes. Download the plan to keep them."</p>
+    } else if studio.was_unreadable {
+      <p class="alert warning" role="alert">"The plan that was saved here couldn't be read, so this is the sample."</p>
+    }
     <main>
       <tabs.Panel id="screens">
         match @screen {

@@ -12,7 +12,7 @@ import ./rules/words
 // Undo goes back to the turn in which a change was made, so that it can be seen.
 data Step { plan: Plan, turn_id: Int }
 
-live saved = storage.slot("plan", samples.tea_shop(), on.outside_change: forget_history())
+live saved = storage.slot("plan", samples.tea_shop(), shows_notice: false, on.outside_change: forget_history())
 var history = undo.History<Step>.new(max_steps: 200)
 
 // The plan as it would be if the drag that's under way ended now.
@@ -26,6 +26,8 @@ pub live turn = @plan.turns.find_where(it => it.id == @turn_id) else 0
 pub live cue = @show.cues[@turn]
 pub live picked = if @picked_id is some(id) and @plan.items.has(id) { id } else { @cue.featured }
 pub live is_previewing = @draft is not none
+pub live was_unreadable = @saved.is_unreadable
+pub live has_save_failed = @saved.has_failed
 pub live can_undo = @history.can_undo()
 pub live can_redo = @history.can_redo()
 

@@ -21,6 +21,10 @@ pub fn bare_table() -> Plan {
   }
 }
 
+pub fn cleared(plan: Plan) -> Plan {
+  Plan { ..bare_table(), table: plan.table, camera: plan.camera, phones: plan.phones }
+}
+
 pub fn product(name: Str, color: Color, width: Int, depth: Int, height: Int) -> Item {
   label = Label { width: width * 4 / 5, height: height * 2 / 5, lift: height / 5 }
   Item { name, size: Dimensions { width, depth, height }, color, kind: :product(label) }

@@ -1,0 +1,65 @@
+import json
+import test_tabs { css, open_blank_tab, open_tab }
+import ./helpers { drawn_at, enter, headline }
+import ./rules/plan { Plan }
+import ./rules/samples
+
+with test_tabs
+
+test "a show can be built from a bare table" {
+  tab = open_tab("/")
+  enter(tab, "Lens", "24")
+  tab.click("New")
+  tab.click("A bare table, with this camera and these phones")
+  expect headline(tab) == "Nothing is featured yet" and tab.value("Lens") == "24"
+  expect tab.is_disabled("Add a turn")
+  tab.click("Run sheet")
+  expect tab.is_visible("Nothing is on the table yet.")
+  tab.click("Table")
+  tab.click("Add a riser")
+  tab.click("Add a product")
+  expect headline(tab) == "Product 1 passes"
+  expect tab.texts(css(".moves li")) == ["Put Riser 1 at A.", "Put Product 1 at B on Riser 1."]
+  tab.click("Run sheet")
+  expect tab.is_visible("Every turn passes.")
+}
+
+test "a plan that's downloaded opens in another browser, where Undo takes it back" {
+  tab = open_tab("/")
+  enter(tab, "From left", "50")
+  tab.click("Download")
+  file = tab.downloads()[0]
+  expect file.name == "Mid-Autumn tea sale.json"
+
+  other = open_tab("/", browser: "studio")
+  other.add_file("plan.json", "application/json", file.body)
+  other.type(css("header input[type=file]"), "plan.json")
+  expect drawn_at(other, "Jasmine tea") == (500, 110)
+  other.click("Undo")
+  expect drawn_at(other, "Jasmine tea") == (330, 110)
+}
+
+test "a file that isn't a plan changes nothing" {
+  tab = open_tab("/")
+  tab.add_file("list.json", "application/json", `{"title": "Shopping"}`.bytes)
+  tab.type(css("header input[type=file]"), "list.json")
+  expect tab.is_visible("That file isn't a plan from this page, so nothing has changed.")
+  expect tab.is_disabled("Undo")
+}
+
+test "the page opens on the sample if what was saved is damaged" {
+  tab = open_blank_tab()
+  tab.store(:local, "plan", json.encode(samples.bare_table()).replace(`"lens":26`, `"lens":0`))
+  tab.visit("/")
+  expect headline(tab) == "Jasmine tea doesn't pass"
+  expect tab.is_visible("The plan that was saved here couldn't be read, so this is the sample.")
+}
+
+test "work goes on when the browser's storage is full, with a warning" {
+  tab = open_tab("/")
+  tab.set_storage_full(true)
+  enter(tab, "From left", "50")
+  enter(tab, "From front", "5")
+  expect drawn_at(tab, "Jasmine tea") == (500, 50)
+  expect tab.is_visible("This browser couldn't save your changes. Download the plan to keep them.")
+}

@@ -1,0 +1,43 @@
+// Keeping a plan as a file, opening one, and starting again.
+import browser
+import icons { Icon }
+import json
+import uploads
+import widgets/menus
+import widgets/toasts
+import ../rules/plan { Plan }
+import ../rules/samples
+import ../studio
+
+pub view FileTools() {
+  <menus.Menu class="ghost" aria-label="New">
+    view label() { <Icon name={icons.file_plus}/><span class="wide-only">"New"</span> }
+    <menus.MenuItem on.click={start_over(samples.cleared(studio.plan))}>"A bare table, with this camera and these phones"</menus.MenuItem>
+    <menus.MenuItem on.click={start_over(samples.tea_shop())}>"The sample tea sale"</menus.MenuItem>
+  </menus.Menu>
+  <uploads.FileButton class="ghost" aria-label="Open" accept=".json,application/json" multiple={false} on.files={for file in value { open(file) }}>
+    <Icon name={icons.folder_open}/><span class="wide-only">"Open"</span>
+  </uploads.FileButton>
+  <button class="ghost" aria-label="Download" on.click={download()}>
+    <Icon name={icons.download}/><span class="wide-only">"Download"</span>
+  </button>
+}
+
+fn download() { Files.download(File([json.encode(studio.plan)], "{studio.plan.title}.json")) }
+
+action open(file: File) {
+  queue if running
+
+  text = await Files.read_text(file)
+  if json.try_decode<Plan>(text else "") is some(plan) {
+    start_over(plan)
+  } else {
+    toasts.show("That file isn't a plan from this page, so nothing has changed.", kind: :error)
+  }
+}
+
+fn start_over(next: Plan) {
+  studio.remeasure(plan => plan = copy next)
+  studio.go_to_turn(next.turns[0].id)
+  toasts.show("“{next.title}” is open. Undo brings back the plan before it.")
+}
