@@ -5,7 +5,7 @@ import ./stage { Piece, Spot, Stage, Table }
 // Puts an item as near to `wish` as it can go. It's none if there's no room anywhere.
 pub fn place(stage: Stage, id: Id, item: Item, wish: Spot) -> Stage? {
   if put(stage, id, item, wish) is some(after) { return after }
-  for spot in snug_spots(stage.without(id), item, wish) {
+  for spot in snug_spots(obstacles(stage, id), item, wish) {
     if put(stage, id, item, spot) is some(after) { return after }
   }
 
@@ -17,6 +17,17 @@ pub fn put(stage: Stage, id: Id, item: Item, spot: Spot) -> Stage? {
   if stage.pieces.has(id) { return stage.slid(id, spot) }
   var after = stage
   if after.add(id, Piece { item, spot }) { after } else { none }
+}
+
+// What stays behind when a piece is picked up.
+fn obstacles(stage: Stage, id: Id) -> Stage {
+  held = stage.pieces.get(id) else return stage
+  var rest = stage.without(id)
+  for other, piece in stage.pieces {
+    if held.carries(piece) { rest = rest.without(other) }
+  }
+
+  rest
 }
 
 // The nearest free spot is either in line with `wish` or tight against an edge, both across and

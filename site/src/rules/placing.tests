@@ -10,6 +10,12 @@ test "a product that's dropped on a riser's edge goes on or off it, whichever is
   expect landing(stage, at(-500, 9000)) == at(50, 500)
 }
 
+test "a riser's own product isn't in its way" {
+  stage = stage_of([(riser(), at(400, 200)), (cube(), at(350, 250)), (cube(), at(600, 250))])
+  after = place(stage, 0, riser(), at(470, 200)) else panic("there's room")
+  expect after.pieces.map((_, piece) => piece.spot) == [at(450, 200), at(400, 250), at(600, 250)]
+}
+
 type Across = Int where -100 <= it <= 900
 
 test "no free spot is nearer than the one that's found" (
