@@ -35,6 +35,12 @@ view Page() {
   var screen = Screen.table
   var listener = shortcuts.Listener()
 
+  // A drag can't be finished once its screen has gone.
+  fn show(next: Screen) {
+    studio.cancel()
+    @screen = next
+  }
+
   <div
     class="app"
     on.keydown={if @listener.press(event, commands) is some(command) { run(command) }}
@@ -46,7 +52,7 @@ view Page() {
         aria-label="Screens"
         items={Screen.all}
         selected={@screen}
-        on.select={@screen = value}
+        on.select={show(value)}
       >
         view label(choice) { {choice.label} }
       </tabs.Tabs>
@@ -73,9 +79,13 @@ view Page() {
       </div>
     </header>
     if studio.has_save_failed {
-      <p class="alert danger" role="alert">"This browser couldn't save your changes. Download the plan to keep them."</p>
+      <p class="alert danger" role="alert">
+        "This browser couldn't save your changes. Download the plan to keep them."
+      </p>
     } else if studio.was_unreadable {
-      <p class="alert warning" role="alert">"The plan that was saved here couldn't be read, so this is the sample."</p>
+      <p class="alert warning" role="alert">
+        "The plan that was saved here couldn't be read, so this is the sample."
+      </p>
     }
     <main>
       <tabs.Panel id="screens">

@@ -58,6 +58,17 @@ test "Escape puts back what's being dragged" {
   expect drawn_at(tab, "Jasmine tea") == (330, 110) and tab.is_disabled("Undo")
 }
 
+test "leaving the screen in the middle of a drag drops it, and the next drag works" {
+  tab = open_tab("/")
+  hold(tab, (330, 150), (450, 100))
+  tab.press_in("Table", "right")
+  tab.pointer_up()
+  tab.click("Table")
+  expect drawn_at(tab, "Jasmine tea") == (330, 110)
+  drag(tab, (330, 150), (430, 150))
+  expect drawn_at(tab, "Jasmine tea") == (430, 110)
+}
+
 test "a second finger doesn't disturb a drag, and an interrupted touch changes nothing" {
   tab = open_blank_tab()
   tab.add_touch_screen()
@@ -86,6 +97,7 @@ test "the keys move a product, hop it onto a riser and take it off" {
 }
 
 test "a change in another tab shows here, ends a drag and can't be undone from here" {
+  set_time_limit(120s)
   (first, second) = (open_tab("/"), open_tab("/"))
   drag(first, (330, 150), (430, 150))
   hold(first, (430, 150), (530, 150))

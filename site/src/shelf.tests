@@ -35,6 +35,9 @@ test "a new product lands on a free spot in this turn, and is off in the others"
   expect tab.is_visible("Pick 龙井茶") and drawn_at(tab, "龙井茶") != (400, 240)
   enter(tab, "Name", " ")
   expect tab.value("Name") == "龙井茶"
+  enter(tab, "Name", "Mooncakes")
+  expect tab.is_visible("Something else is already called Mooncakes.")
+  expect tab.value("Name") == "龙井茶"
   tab.click("Turn 2: Mooncakes")
   tab.click("Pick 龙井茶")
   tab.click("Put on the table")

@@ -12,7 +12,9 @@ import ./rules/words
 // Undo goes back to the turn in which a change was made, so that it can be seen.
 data Step { plan: Plan, turn_id: Int }
 
-live saved = storage.slot("plan", samples.tea_shop(), shows_notice: false, on.outside_change: forget_history())
+live saved =
+  storage.slot("plan", samples.tea_shop(), shows_notice: false, on.outside_change: forget_history())
+
 var history = undo.History<Step>.new(max_steps: 200)
 
 // The plan as it would be if the drag that's under way ended now.

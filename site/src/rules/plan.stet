@@ -95,6 +95,9 @@ pub fn Plan.add_turn(edit self, featured: Id) -> ignorable Int {
   previous = copy @turns[@turns.size - 1]
   id = unused(@turns.map(turn => turn.id))
   @turns.push(Turn { ..previous, id, featured })
+
+  // A turn with no product was only there to hold the table.
+  @turns.retain(it => it.featured is not none)
   turn = @turns.size - 1
   vacated = previous.spots.get(featured)
   if previous.featured is some(outgoing) and previous.spots.get(outgoing) is some(spotlight) {

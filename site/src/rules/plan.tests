@@ -37,6 +37,13 @@ test "a product's turns go with it, but one turn always stays" {
   expect plan.turns.map(turn => (turn.featured, turn.spots.size)) == [(none, 0)]
 }
 
+test "a turn that has lost its product gives way to the next one that's added" {
+  var plan = pair()
+  plan.remove_item(1)
+  plan.add_turn(2)
+  expect plan.turns.map(turn => (turn.featured, turn.spots[2])) == [(2, at(100, 400))]
+}
+
 test "settling says what had to move, and leaves a sound plan alone" {
   var plan = pair()
   plan.table.depth = 450

@@ -22,7 +22,7 @@ pub fn reasons(verdict: Verdict, plan: Plan) -> List<Text> {
     :clear => [
       "Its label is uncovered on {listed(plan.phones.filter(it => it.is_chosen).map(it => it.name))}.",
     ]
-    :nothing_featured => ["Add a product, and it takes this turn."]
+    :nothing_featured => ["Add a product, or add a turn for one that you have."]
     :no_phones => ["Choose at least one phone shape."]
     :off_table => ["It's off the table in its own turn."]
     :covered(hidden_by, troubles) => {

@@ -66,6 +66,8 @@ pub view Slider(
       value={amount / unit.steps}
       on.input={on.slide(value * unit.steps)}
       on.change={on.set(value * unit.steps)}
+      // A slider that's brought back to where it began reports no change.
+      on.pointerup={on.set(amount)}
     />
   </div>
 }

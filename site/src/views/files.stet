@@ -11,11 +11,21 @@ import ../studio
 
 pub view FileTools() {
   <menus.Menu class="ghost" aria-label="New">
-    view label() { <Icon name={icons.file_plus}/><span class="wide-only">"New"</span> }
-    <menus.MenuItem on.click={start_over(samples.cleared(studio.plan))}>"A bare table, with this camera and these phones"</menus.MenuItem>
+    view label() {
+      <Icon name={icons.file_plus}/><span class="wide-only">"New"</span>
+    }
+    <menus.MenuItem on.click={start_over(samples.cleared(studio.plan))}>
+      "A bare table, with this camera and these phones"
+    </menus.MenuItem>
     <menus.MenuItem on.click={start_over(samples.tea_shop())}>"The sample tea sale"</menus.MenuItem>
   </menus.Menu>
-  <uploads.FileButton class="ghost" aria-label="Open" accept=".json,application/json" multiple={false} on.files={for file in value { open(file) }}>
+  <uploads.FileButton
+    class="ghost"
+    aria-label="Open"
+    accept=".json,application/json"
+    multiple={false}
+    on.files={for file in value { open(file) }}
+  >
     <Icon name={icons.folder_open}/><span class="wide-only">"Open"</span>
   </uploads.FileButton>
   <button class="ghost" aria-label="Download" on.click={download()}>
@@ -23,7 +33,9 @@ pub view FileTools() {
   </button>
 }
 
-fn download() { Files.download(File([json.encode(studio.plan)], "{studio.plan.title}.json")) }
+fn download() {
+  Files.download(File([json.encode(studio.plan)], "{studio.plan.title}.json"))
+}
 
 action open(file: File) {
   queue if running

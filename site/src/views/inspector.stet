@@ -12,11 +12,7 @@ pub view Inspector(id: Id) {
 
   <div class="inspector" role="group" aria-label="Details of {item.name}">
     <div class="heading">
-      <NameField
-        label="Name"
-        name={item.name}
-        on.set={studio.change(plan => plan.items[id].name = copy value)}
-      />
+      <NameField label="Name" name={item.name} on.set={rename(id, value)}/>
       <Swatches id={id} chosen={item.color}/>
       <button
         class="ghost icon"
@@ -128,6 +124,15 @@ view Whereabouts(id: Id, piece: Piece) {
       <button on.click={studio.change(plan => plan.take_off(turn, id))}>"Take off"</button>
     </div>
   </div>
+}
+
+// The move lists go by name, so two things can't share one.
+fn rename(id: Id, name: Text) {
+  if studio.plan.items.any((other, item) => other != id and item.name == name) {
+    toasts.show("Something else is already called {name}.", kind: :warning)
+  } else {
+    studio.change(plan => plan.items[id].name = copy name)
+  }
 }
 
 fn resize(id: Id, size: Dimensions) {

@@ -1,0 +1,84 @@
+// What's on the table in this turn. Each piece can take the focus, and be moved with the keys.
+import ../rules/items { Id }
+import ../rules/placing
+import ../studio
+import ./tabletop { Footprint, Tape, Thing }
+
+pub view Pieces(are_risers: Bool, pen: F64) {
+  cue = studio.cue
+
+  for id, piece in cue.stage.pieces {
+    if piece.item.is_riser() != are_risers { continue }
+    <g
+      class="piece tone-{piece.item.color.name}"
+      class.picked={studio.picked == id}
+      role="button"
+      tabindex="0"
+      aria-label="{piece.item.name} on the table"
+      on.focus={studio.pick(id)}
+      on.keydown={press(id, event)}
+    >
+      <Thing piece={piece} depth={cue.stage.table.depth} pen={pen}/>
+      if cue.featured == id {
+        <g
+          class="star"
+          class.passing={cue.verdict is :clear}
+          transform="translate({piece.right()} {cue.stage.table.depth - piece.back()}) scale({pen})"
+        >
+          <circle r="10"/>
+          <path d="M0 -6.5L1.9 -2.3L6.3 -1.9L3 1.1L3.9 5.5L0 3.2L-3.9 5.5L-3 1.1L-6.3 -1.9L-1.9 -2.3Z"/>
+        </g>
+      }
+    </g>
+  }
+}
+
+pub view Marks(pen: F64) {
+  stage = studio.cue.stage
+
+  for mark, letter in studio.show.marks key letter {
+    spot = mark.spot_on(stage) else continue
+    // Tape on the table can't be seen while something stands on it.
+    if mark.riser is none and placing.item_at(stage, spot.x, spot.y - 1) is not none { continue }
+    <Tape letter={letter} spot={spot} depth={stage.table.depth} pen={pen}/>
+  }
+}
+
+// Where things were in the turn before, if they've moved.
+pub view Ghosts() {
+  cue = studio.cue
+  depth = cue.stage.table.depth
+
+  for move in cue.moves {
+    was = cue.before.pieces.get(move.id) else continue
+    <g class="ghost-piece tone-{was.item.color.name}">
+      <Footprint class="was" piece={was} depth={depth}/>
+      if move.to is some(to) {
+        back = depth - was.item.size.depth / 2
+        <line x1={was.spot.x} y1={back - was.spot.y} x2={to.spot.x} y2={back - to.spot.y}/>
+      }
+    </g>
+  }
+}
+
+fn press(id: Id, event: KeyEvent) {
+  if event.ctrl or event.meta or event.alt { return }
+  step = if event.shift { 50 } else { 10 }
+  turn = studio.turn
+  match event.key {
+    "ArrowLeft" => nudge(id, -step, 0)
+    "ArrowRight" => nudge(id, step, 0)
+    "ArrowUp" => nudge(id, 0, step)
+    "ArrowDown" => nudge(id, 0, -step)
+    "Delete" | "Backspace" => studio.change(plan => plan.take_off(turn, id))
+    else => return
+  }
+
+  event.prevent_default()
+}
+
+fn nudge(id: Id, dx: Int, dy: Int) {
+  after = placing.stepped(studio.cue.stage, id, dx, dy) else return
+  turn = studio.turn
+  studio.change(plan => plan.set_stage(turn, after))
+}
