@@ -18,6 +18,7 @@
 }
 
 html, body { background: var(--page) }
+html { scrollbar-gutter: stable }
 
 .tone-jade { --tone: #2f9068 }
 .tone-crimson { --tone: #bd2b36 }
@@ -36,6 +37,8 @@ html, body { background: var(--page) }
 .top-bar { display: flex; flex-wrap: wrap; align-items: center; gap: 8px 28px; padding-block: 10px }
 .top-bar .tools { --gap: 2px }
 .app > .alert { margin: 0 0 12px }
+.top-bar hgroup { gap: 0; margin: 0 }
+.top-bar hgroup p { margin: 0; font-size: 0.86rem; line-height: 1.2 }
 .top-bar h1 { margin: 0; font-size: 1.15rem; letter-spacing: -0.01em }
 
 .panel { padding: 14px; border: 1px solid var(--border); border-radius: 14px; background: var(--panel) }
@@ -43,7 +46,7 @@ html, body { background: var(--page) }
 
 .hint { margin: 0; color: var(--muted-foreground); text-align: center }
 
-.workbench { display: grid; grid-template-columns: 14.5rem minmax(0, 1.08fr) minmax(0, 1fr); gap: 12px; align-items: start }
+.workbench { display: grid; grid-template-columns: 14.5rem minmax(0, 1fr) minmax(0, 1.08fr); gap: 12px; align-items: start }
 .column { display: grid; grid-template-columns: minmax(0, 1fr); gap: 12px }
 
 @media (max-width: 1000px) {
@@ -55,8 +58,15 @@ html, body { background: var(--page) }
   .changeover { order: 2 }
 }
 
+@media (max-width: 560px) {
+  .top-bar { gap: 4px 0 }
+  .top-bar hgroup { width: 100% }
+  .top-bar .tools { --gap: 0px }
+  .top-bar .tools button { width: 30px; min-width: 0; padding-inline: 0 }
+}
+
 @media print {
-  html, body { background: none }
+  html, body { background: none; color-scheme: light; scrollbar-gutter: auto }
   .app { padding: 0 }
   .top-bar, .app > .alert { display: none }
 }

@@ -46,7 +46,9 @@ view Page() {
     on.keydown={if @listener.press(event, commands) is some(command) { run(command) }}
   >
     <header class="top-bar">
-      <h1>"Products Clear of the Comments"</h1>
+      <hgroup>
+        <h1>"Products Clear of the Comments"</h1><p>"A tabletop planner for live shopping"</p>
+      </hgroup>
       <tabs.Tabs
         id="screens"
         aria-label="Screens"

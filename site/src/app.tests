@@ -20,3 +20,19 @@ test "each turn has its own verdict" {
   expect tab.texts(css(".verdict p")) == ["Its label is behind Pu'er brick."]
   expect tab.texts(css("figcaption .badge")) == ["Hidden", "Hidden", "Hidden"]
 }
+
+test "every screen fits a phone" {
+  tab = open_tab("/")
+  tab.resize(360, 740)
+  for screen in ["Phones", "Run sheet", "Table"] {
+    tab.click(screen)
+    expect not tab.overflows_horizontally(css("html"))
+  }
+}
+
+test "nothing that's clicked or typed at random makes the page panic" {
+  set_time_limit(180s)
+  tab = open_tab("/")
+  tab.click(each("Table", "Phones", "Run sheet"))
+  tab.run_random_steps(60)
+}

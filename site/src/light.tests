@@ -26,5 +26,5 @@ test "the table is shaded by what the phones show" {
   // In the third turn, the brick stands in front of that spot.
   tab.click("Turn 3: Wild honey")
   expect shade_at(tab, 520, 260) == "shadowed"
-  expect tab.is_visible("Visible on every phone: 10%")
+  expect tab.is_visible("Visible on all chosen phones: 10%")
 }

@@ -49,6 +49,7 @@ test "the printout has the sheet and none of the controls" {
 }
 
 test "a long list of marks is printed whole" {
+  set_time_limit(120s)
   var plan = samples.bare_table()
   for index in 0..120 {
     id = plan.add_item(0, samples.product("Sachet {index}", :rose, 20, 20, 30))

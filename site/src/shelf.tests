@@ -89,3 +89,10 @@ test "deleting a product takes its turn too, until Undo" {
   tab.click("Undo")
   expect headline(tab) == "Jasmine tea doesn't pass"
 }
+
+test "a long new name doesn't move the button that's clicked next" {
+  tab = open_tab("/")
+  before = tab.bounding_boxes(css(".swatches, .rig"))
+  enter(tab, "Name", "First flush jasmine pearls from Fuzhou")
+  expect tab.bounding_boxes(css(".swatches, .rig")) == before
+}

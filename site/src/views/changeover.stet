@@ -1,4 +1,5 @@
 // The moves that lead into a turn.
+import icons { Icon }
 import ../rules/show { Cue }
 import ../rules/words
 import ../studio
@@ -7,13 +8,22 @@ pub view Changeover() {
   turn = studio.turn
 
   <section class="changeover panel" aria-label="Moves">
-    <h2>
-      if turn == 0 { "To set up turn 1" } else { "From turn {turn} to turn {turn + 1}" }
-    </h2>
+    <header>
+      <h2>
+        if turn == 0 { "To set up turn 1" } else { "From turn {turn} to turn {turn + 1}" }
+      </h2>
+      if studio.plan.turns.size > 1 {
+        <button
+          class="ghost icon small"
+          aria-label="Remove turn {turn + 1}"
+          data-tip="Remove turn {turn + 1}"
+          on.click={remove_turn()}
+        >
+          <Icon name={icons.trash}/>
+        </button>
+      }
+    </header>
     <MoveList cue={studio.cue}/>
-    if studio.plan.turns.size > 1 {
-      <button class="ghost small" on.click={remove_turn()}>"Remove turn {turn + 1}"</button>
-    }
   </section>
 }
 

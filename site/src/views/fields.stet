@@ -8,7 +8,6 @@ pub table Unit | symbol: Str | steps: Int {
   mm           | "mm"        | 1
   degrees      | "°"         | 1
   percent      | "%"         | 10
-  pixels       | "px"        | 1
 }
 
 fn Unit.shown(self, amount: Int) -> F64 { F64(amount) / F64(@steps) }

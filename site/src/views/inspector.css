@@ -9,7 +9,7 @@
 .measures { display: grid; grid-template-columns: repeat(6, minmax(0, 1fr)); gap: 8px; align-items: end }
 .actions { display: flex; flex-wrap: wrap; grid-column: 3 / -1; justify-content: end; gap: 8px }
 
-@container (max-width: 520px) {
+@container (max-width: 500px) {
   .measures { grid-template-columns: repeat(3, minmax(0, 1fr)) }
   .actions { grid-column: 1 / -1; justify-content: start }
 }

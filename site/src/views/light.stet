@@ -28,7 +28,7 @@ pub view Legend() {
   <ul class="legend" aria-label="Shading">
     <li>
       <i class="visible"></i>
-      <b>"Visible on every phone: {visible_percent(@strips, studio.plan.table.width)}%"</b>
+      <b>"Visible on all chosen phones: {visible_percent(@strips, studio.plan.table.width)}%"</b>
     </li>
     <li><i class="overlaid"></i>"Under an overlay"</li>
     <li><i class="shadowed"></i>"Behind something"</li>

@@ -1,4 +1,5 @@
 .easel, .tools { display: grid; grid-template-columns: minmax(0, 1fr); gap: 10px }
+.tools { container-type: inline-size }
 .stand { width: min(100%, var(--ratio) * max(100dvh - 170px, 420px)); margin-inline: auto; padding: 0; border: 0 }
 .tracing { position: absolute; inset: 0; width: 100%; height: 100% }
 header { display: flex; align-items: center; justify-content: space-between }

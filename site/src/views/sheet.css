@@ -2,7 +2,8 @@
 .sheet-tools { display: flex; align-items: end; gap: 12px; margin-bottom: 12px }
 .sheet-tools > :global(label) { flex: 1 }
 
-.run-sheet { padding: clamp(14px, 4vw, 40px); print-color-adjust: exact }
+/* It stands for paper, so it's light even on a dark page. */
+.run-sheet { --panel: white; padding: clamp(14px, 4vw, 40px); color: var(--foreground); print-color-adjust: exact }
 .run-sheet .title { font-size: 1.9rem; overflow-wrap: anywhere }
 .run-sheet :global(p) { margin: 4px 0 8px }
 .run-sheet :global(section) { margin-top: 24px }

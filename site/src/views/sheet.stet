@@ -18,7 +18,7 @@ pub view RunSheet() {
     <NameField label="Title" name={plan.title} on.set={studio.change(it => it.title = copy value)}/>
     <button class="primary" on.click={Window.print()}><Icon name={icons.printer}/>"Print"</button>
   </div>
-  <article class="run-sheet panel">
+  <article class="run-sheet panel light">
     <h2 class="title">{plan.title}</h2>
     <p class="tally">{words.tally(studio.show)}</p>
     <dl class="setup">

@@ -19,7 +19,7 @@ pub view Shelf() {
           on.click={studio.pick(id)}
         >
           <i></i>
-          {item.name}
+          <span>{item.name}</span>
           if is_off { <small>"off"</small> }
         </button>
       }

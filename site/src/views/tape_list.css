@@ -1,5 +1,5 @@
 .mark-map { display: block; width: min(100%, var(--ratio) * 400px); margin: 0 auto 12px; break-inside: avoid }
-.marks { --background: var(--panel) }
+.marks :global(tr) { --row-background: var(--panel) }
 .marks :global(td) { white-space: normal }
 
 .tags { display: flex; flex-wrap: wrap; gap: 3mm; margin: 0; padding: 0; list-style: none }

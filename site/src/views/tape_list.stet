@@ -30,7 +30,7 @@ pub view TapeList() {
   <section class="marks" aria-label="Tape marks">
     <h2>"Tape marks"</h2>
     <p>
-      "Stand at the camera, and measure from the front left corner of the table or the riser. The middle of an item's front edge goes on its mark's arrow."
+      "Stand at the camera, and measure from the front left corner of the table or the riser. The middle of an item's front edge goes on its mark's arrow, square to the table and with its label to the camera."
     </p>
     <MarkMap/>
     <data_table.Table table={@table} label="Tape marks" empty="Nothing is on the table yet."/>
