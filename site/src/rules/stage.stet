@@ -74,7 +74,7 @@ pub fn Stage.without(self, id: Id) -> Stage {
     other == id or result.pieces.get(other) == @pieces.get(other)
   }
 
-  var pieces = @pieces
+  var pieces = copy @pieces
   pieces.retain((other, _) => other != id)
   Stage { table: @table, pieces }
 }
@@ -159,6 +159,16 @@ pub fn Stage.label(self, piece: Piece) -> Face? {
   left = piece.spot.x - label.width / 2
   bottom = @elevation(piece) + label.lift
   Face { left, right: left + label.width, bottom, top: bottom + label.height, y: piece.front() }
+}
+
+// Nothing floats or sinks: a product stands on its riser's top, and all else on the table.
+pub proof fn everything_is_held_up(stage: Stage, piece: Piece) {
+  claim every _, riser in stage.pieces {
+    if riser.carries(piece) { stage.block(piece).bottom == stage.block(riser).top }
+  }
+
+  claim stage.block(piece).bottom == 0 or any _, riser in stage.pieces { riser.carries(piece) }
+  claim stage.block(piece).top - stage.block(piece).bottom == piece.item.size.height
 }
 
 // Nothing is ever planned inside something else.

@@ -90,7 +90,7 @@ view SideView() {
       <rect class="camera" x="-7" y="-11" width="7" height="22" rx="2"/>
     </g>
     <rect class="top" width={stage.table.depth} height={4.0 * pen}/>
-    for id, piece in stage.pieces {
+    for _, piece in stage.pieces {
       block = stage.block(piece)
       <rect
         class="thing tone-{piece.item.color.name}"

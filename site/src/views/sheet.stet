@@ -78,7 +78,7 @@ view Thumbnail(cue: Cue) {
         <Thing piece={pieces[id]} depth={table.depth} pen={pen}/>
       </g>
     }
-    for id, piece in pieces {
+    for _, piece in pieces {
       <Tape
         letter={studio.show.marks[mark_under(piece, cue.stage)]}
         spot={piece.spot}
