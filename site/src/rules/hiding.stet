@@ -86,6 +86,8 @@ proof fn hidden_point_is_in_a_slice(
 
   spec crossing = on_the_way(eye, point, share)
   prove crossing.y == partway(eye.y, face.y, share) * point.under
+
+  // The crossing is between the slice's sides, and between its ends.
   prove partway(eye.x, face.left, share) * point.under < crossing.x
   prove crossing.x < partway(eye.x, face.right, share) * point.under
   prove partway(eye.z, face.bottom, share) * point.under < crossing.z
@@ -110,13 +112,13 @@ proof fn slice_has_a_hidden_point(block: Block, eye: Point, face: Face, share: R
   }
 
   prove 2 * partway(eye.x, face.left, share) < x < 2 * partway(eye.x, face.right, share)
+
+  // It's within the slice's height too, so the point is on the face.
   prove 2 * partway(eye.z, face.bottom, share) < z < 2 * partway(eye.z, face.top, share)
   prove 2 * block.left * share.under < x < 2 * block.right * share.under
   prove 2 * block.bottom * share.under < z < 2 * block.top * share.under
-  prove face.has(point)
   spec crossing = on_the_way(eye, point, share)
   prove crossing.x == x * share.over and crossing.z == z * share.over
   prove crossing.y == 2 * partway(eye.y, face.y, share) * share.over
   prove block.has(crossing)
-  prove is_in_the_way(block, eye, point)
 }

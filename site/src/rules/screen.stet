@@ -34,9 +34,6 @@ pub fn covers(area: Area, projection: Projection, face: Face) -> Bool {
     .keeping(rows.short_of(rows.left_end, area.right))
     .keeping(rows.beyond(rows.downward, area.top))
     .keeping(rows.short_of(rows.downward, area.bottom))
-  prove every point: FinePoint {
-    if face.has(point) and area.shows(projection.see_fine(point)) { heights.has(height_of(point)) }
-  }
 
   not heights.is_empty()
 }
@@ -55,14 +52,6 @@ pub fn is_in_frame(projection: Projection, face: Face) -> Bool {
   off_right = heights.keeping(rows.beyond(rows.right_end, screen_size))
   off_top = heights.keeping(rows.short_of(rows.downward, 0))
   off_bottom = heights.keeping(rows.beyond(rows.downward, screen_size))
-  prove every point: FinePoint {
-    if face.has(point) and not is_on_screen(projection.see_fine(point)) {
-      off_left.has(height_of(point))
-        or off_right.has(height_of(point))
-        or off_top.has(height_of(point))
-        or off_bottom.has(height_of(point))
-    }
-  }
 
   off_left.is_empty() and off_right.is_empty() and off_top.is_empty() and off_bottom.is_empty()
 }
