@@ -9,6 +9,8 @@ test "the first screen says which phones cover the label, and with what" {
     == ["Its label is under the comments on Classic and Foldable."]
   expect tab.texts(css("figcaption .badge")) == ["Passes", "Covered", "Covered"]
   expect tab.count(css(".overlay-comments.at-fault")) == 2 and tab.count(css(".at-fault")) == 2
+  expect tab.count(css("figure:first-child .passing")) == 1
+    and tab.count(css(".handset.passing")) == 1
 }
 
 test "each turn has its own verdict" {

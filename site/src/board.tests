@@ -108,3 +108,20 @@ test "a change in another tab shows here, ends a drag and can't be undone from h
     and drawn_at(first, "Pu'er brick") == (140, 380)
   expect first.is_disabled("Undo")
 }
+
+test "the table shows its tape marks, the featured product and where things have come from" {
+  tab = open_tab("/")
+  expect tab.count(css(`[aria-label="Jasmine tea on the table"] .star:not(.passing)`)) == 1
+
+  // The drawing's y is measured from the back. Marks B and C are on risers, and G is on the table.
+  for (letter, place) in [("B", "400 170"), ("C", "600 230"), ("G", "170 300")] {
+    expect tab.texts(css(".tape[transform^=\"translate({place})\"] text")) == [letter]
+  }
+
+  tab.click("Turn 3: Wild honey")
+  ends = ["x1", "y1", "x2", "y2"].filter_map(end => tab.attribute(css(".ghost-piece line"), end))
+  expect ends == ["190", "150", "530", "350"]
+  tab.click("Turn 2: Mooncakes")
+  expect tab.count(css(`[aria-label="Mooncakes on the table"] .star.passing`)) == 1
+  expect tab.count(css(".star")) == 1
+}

@@ -41,3 +41,13 @@ test "a smaller table says what it has pushed aside, and Undo puts that back" {
   tab.click("Undo")
   expect drawn_at(tab, "Tall riser") == (400, 350)
 }
+
+test "the side view has the camera where it's set, and a product up on its riser" {
+  tab = open_tab("/")
+  enter(tab, "Distance", "55")
+  expect tab.count(css(`.rig g[transform^="translate(-550 -360) rotate(20)"]`)) == 1
+  box = ["x", "y", "width", "height"].filter_map(
+    it => tab.attribute(css(".thing.tone-crimson"), it)
+  )
+  expect box == ["380", "-270", "60", "150"]
+}

@@ -35,6 +35,8 @@ test "the sheet has every turn's moves, and shows a failing turn on a phone wher
   expect tab.texts(css(`[aria-label="Turn 3"] li`)) == ["Move Pu'er brick from D to H."]
   expect tab.texts(css(`[aria-label="Turn 4"] .tape text`)) == ["G", "C", "B", "E", "F"]
   expect tab.count(css(".turn-card li")) == 10
+  expect tab.count(css(`[aria-label="Turn 3"] [data-item="Mooncakes"]`)) == 1
+  expect tab.count(css(`[aria-label="Turn 4"] [data-item="Mooncakes"]`)) == 0
   expect tab.texts(css(".turn-card figcaption")) == ["Classic", "Tall", "Tall", "Tall"]
 }
 

@@ -96,3 +96,12 @@ test "a long new name doesn't move the button that's clicked next" {
   enter(tab, "Name", "First flush jasmine pearls from Fuzhou")
   expect tab.bounding_boxes(css(".swatches, .rig")) == before
 }
+
+test "each measurement goes to its own field, and is saved" {
+  tab = open_tab("/")
+  fields = ["Width", "Depth", "Height", "Label width", "Label height", "Above base"]
+  typed: List<Text> = ["11", "8", "17", "5.5", "4", "2"]
+  for at, field in fields { enter(tab, field, typed[at]) }
+  tab.reload()
+  expect fields.map(field => tab.value(field)) == typed
+}
