@@ -30,6 +30,14 @@ test "one chosen phone is enough to fail a product, and one that isn't chosen do
   expect judge(stage, 0, level, [bare, Phone { ..chatty, is_chosen: false }]) == :clear
 }
 
+test "each phone has its own verdict, but an item that hides the label fails it on all of them" {
+  phones = [bare, chatty, bare]
+  alone = judge(stage_of([(cube(), at(400, 0))]), 0, level, phones)
+  expect [0, 1, 2].map(phone => alone.on_phone(phone) is :clear) == [true, false, true]
+  behind = judge(stage_of([(cube(), at(400, 300)), (cube(), at(400, 0))]), 0, level, phones)
+  expect behind.on_phone(0) == :covered([1], [])
+}
+
 test "nothing passes with no phone chosen, or while it's off the table" {
   stage = stage_of([(cube(), at(400, 0))])
   expect judge(stage, 0, level, []) == :no_phones

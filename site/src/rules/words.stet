@@ -54,6 +54,8 @@ pub fn faults(trouble: Trouble, plan: Plan) -> List<Text> {
 
 // A word or two for a badge.
 pub fn status(verdict: Verdict) -> Str {
+  claim (result == "Passes") == (verdict is :clear)
+
   match verdict {
     :clear => "Passes"
     :nothing_featured | :no_phones => "Not checked"
@@ -88,6 +90,8 @@ fn order(move: Move, cue: Cue, marks: Map<Mark, Text>) -> Text {
 }
 
 pub fn tally(show: Show) -> Text {
+  claim (result == "Every turn passes.") == every cue in show.cues { cue.verdict is :clear }
+
   var failing = List<Text>()
   for index, cue in show.cues {
     if cue.verdict is not :clear { failing.push("{index + 1}") }
