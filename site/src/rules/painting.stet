@@ -8,15 +8,19 @@ pub data Solid { key id: Id, block: Block }
 
 // Sorting by distance isn't enough, since a deep riser can start nearer than a box that hides it.
 pub fn back_to_front(stage: Stage, eye: Point) -> List<Solid> {
+  // Everything on the table is painted once, where it stands.
+  claim are_all_of(stage, result)
   claim every later in 0..result.size {
     every earlier in 0..later {
       not may_hide(result[earlier].block, result[later].block, eye)
     }
   }
 
-  var waiting = stage.pieces.map((id, piece) => Solid { id, block: stage.block(piece) })
+  var waiting = solids_on(stage)
+  spec all = waiting
   var painted = List<Solid>()
   while not waiting.is_empty() {
+    invariant is_permutation(painted + waiting, all)
     invariant every done in painted {
       every solid in waiting { not may_hide(done.block, solid.block, eye) }
     }
@@ -29,6 +33,31 @@ pub fn back_to_front(stage: Stage, eye: Point) -> List<Solid> {
   }
 
   painted
+}
+
+fn solids_on(stage: Stage) -> List<Solid> {
+  claim are_all_of(stage, result)
+
+  var solids = List<Solid>()
+  for id, piece in stage.pieces {
+    invariant every other: Id {
+      solids.count(solid => solid.id == other)
+        == if stage.pieces.has(other) and not _rest.has(other) { 1 } else { 0 }
+    }
+
+    solids.push(Solid { id, block: stage.block(piece) })
+  }
+
+  solids
+}
+
+spec fn are_all_of(stage: Stage, solids: [Solid]) -> Bool {
+  (every id: Id {
+    solids.count(solid => solid.id == id) == if stage.pieces.has(id) { 1 } else { 0 }
+  })
+    and every solid in solids {
+      stage.pieces.get(solid.id) is some(piece) and solid.block == stage.block(piece)
+    }
 }
 
 // It's false if the blocks are the same, or if something flat could be slid between them with

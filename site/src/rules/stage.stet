@@ -81,6 +81,7 @@ pub fn Stage.without(self, id: Id) -> Stage {
 
 // Slides a piece to a spot, with whatever stands on it. It's none if there's no room there.
 pub fn Stage.slid(self, id: Id, to: Spot) -> Stage? {
+  claim (result is not none) == @can_slide(id, to)
   claim if result is some(after) and @pieces.get(id) is some(held) {
     every other, piece in @pieces {
       after.pieces.get(other)
@@ -89,13 +90,22 @@ pub fn Stage.slid(self, id: Id, to: Spot) -> Stage? {
   }
 
   claim if result is some(after) {
-    every other, _ in after.pieces { @pieces.has(other) }
+    after.table == @table and every other, _ in after.pieces { @pieces.has(other) }
   }
 
   held = try @pieces.get(id)
   if not @table.holds(Piece { ..held, spot: to }) { return none }
   var after = Stage(@table)
   for other, piece in @pieces {
+    invariant after.table == @table
+    invariant every done, moved in after.pieces {
+      not _rest.has(done)
+        and @pieces.get(done) is some(was)
+        and moved == if done == id or held.carries(was) { was.shifted(held.spot, to) } else { was }
+    }
+
+    invariant every done, _ in @pieces { _rest.has(done) or after.pieces.has(done) }
+
     is_carried = other == id or held.carries(piece)
     if not after.add(other, if is_carried { piece.shifted(held.spot, to) } else { piece }) {
       return none
@@ -103,6 +113,18 @@ pub fn Stage.slid(self, id: Id, to: Spot) -> Stage? {
   }
 
   after
+}
+
+// The piece stays on the table, and neither it nor its load runs into anything that stays behind.
+pub spec fn Stage.can_slide(self, id: Id, to: Spot) -> Bool {
+  held = @pieces.get(id) else return false
+  @table.holds(Piece { ..held, spot: to }) and every i, moving in @pieces {
+    every j, staying in @pieces {
+      if (i == id or held.carries(moving)) and not (j == id or held.carries(staying)) {
+        can_share(moving.shifted(held.spot, to), staying)
+      }
+    }
+  }
 }
 
 fn Piece.shifted(self, from: Spot, to: Spot) -> Piece {
@@ -133,6 +155,11 @@ pub fn Stage.elevation(self, piece: Piece) -> Int {
 }
 
 pub fn Stage.block(self, piece: Piece) -> Block {
+  // It's the item's size, with the middle of its front edge on its spot.
+  claim result.right - result.left == piece.item.size.width
+  claim result.front == piece.spot.y and result.back - result.front == piece.item.size.depth
+  claim (result.left + result.right - 2 * piece.spot.x).abs() <= 1
+
   bottom = @elevation(piece)
   Block {
     left: piece.left(),
