@@ -14,14 +14,7 @@ pub fn position(stage: Stage, id: Id) -> Position? {
 }
 
 pub fn moves_between(before: Stage, after: Stage) -> List<Move> {
-  claim every id: Id {
-    result.count(move => move.id == id)
-      == if position(before, id) == position(after, id) { 0 } else { 1 }
-  }
-
-  claim every move in result {
-    move.from == position(before, move.id) and move.to == position(after, move.id)
-  }
+  claim are_the_changes(result, before, after)
 
   var moves = List<Move>()
   ids = on_either(before, after)
@@ -37,6 +30,18 @@ pub fn moves_between(before: Stage, after: Stage) -> List<Move> {
 
   moves.sort_by(move => working_order(move, after))
   moves
+}
+
+// Each item whose position changes is listed once, with where it was and where it goes, and no
+// other item is listed.
+pub spec fn are_the_changes(moves: [Move], before: Stage, after: Stage) -> Bool {
+  (every id: Id {
+    moves.count(move => move.id == id)
+      == if position(before, id) == position(after, id) { 0 } else { 1 }
+  })
+    and every move in moves {
+      move.from == position(before, move.id) and move.to == position(after, move.id)
+    }
 }
 
 fn on_either(before: Stage, after: Stage) -> Set<Id> {

@@ -1,9 +1,12 @@
 // Finds room for things. This only proposes spots, and a Stage decides whether they'll do.
 import ./items { Id, Item }
-import ./stage { Piece, Spot, Stage, Table }
+import ./stage { Piece, Spot, Stage, Table, can_share }
 
 // Puts an item as near to `wish` as it can go. It's none if there's no room anywhere.
 pub fn place(stage: Stage, id: Id, item: Item, wish: Spot) -> Stage? {
+  claim if put(stage, id, item, wish) is some(exact) { identical(result, some(exact)) }
+  claim if result is some(after) { is_only_change(stage, after, id, item) }
+
   if put(stage, id, item, wish) is some(after) { return after }
   for spot in snug_spots(obstacles(stage, id), item, wish) {
     if put(stage, id, item, spot) is some(after) { return after }
@@ -14,9 +17,32 @@ pub fn place(stage: Stage, id: Id, item: Item, wish: Spot) -> Stage? {
 
 // Puts an item on exactly this spot, whether or not it was on the table.
 pub fn put(stage: Stage, id: Id, item: Item, spot: Spot) -> Stage? {
+  claim (result is not none)
+    == if stage.pieces.has(id) {
+      stage.can_slide(id, spot)
+    } else {
+      stage.has_room_for(Piece { item, spot })
+    }
+
+  claim if result is some(after) {
+    after.pieces.get(id)?.spot == spot and is_only_change(stage, after, id, item)
+  }
+
   if stage.pieces.has(id) { return stage.slid(id, spot) }
   var after = stage
   if after.add(id, Piece { item, spot }) { after } else { none }
+}
+
+// The item is on the table afterward, and nothing else has changed but what it carries.
+spec fn is_only_change(before: Stage, after: Stage, id: Id, item: Item) -> Bool {
+  held = before.pieces.get(id)
+  after.table == before.table
+    and after.pieces.get(id)?.item == (held?.item else item)
+    and (every other, _ in after.pieces { other == id or before.pieces.has(other) })
+    and every other, piece in before.pieces {
+      after.pieces.get(other)?.item == piece.item
+        and (other == id or held?.carries(piece) == true or after.pieces.get(other) == piece)
+    }
 }
 
 // What stays behind when a piece is picked up.
@@ -53,17 +79,55 @@ pub fn gap_squared(a: Spot, b: Spot) -> Int { (a.x - b.x).pow(2) + (a.y - b.y).p
 // Sets a table. Whatever no longer fits at its spot, as after something has been measured again,
 // goes to the nearest one that's free, or stays off if there's none.
 pub fn set_table(table: Table, items: Map<Id, Item>, spots: Map<Id, Spot>) -> Stage {
-  var stage = Stage(table), crowded_out = List<(Id, Piece)>()
+  claim is_set_from(result, table, items, spots)
+
+  var stage = Stage(table)
   for id, item in items {
-    piece = Piece { item, spot: spots.get(id) else continue }
-    if not stage.add(id, piece) { crowded_out.push((id, piece)) }
+    invariant stage.table == table
+    invariant every done, piece in stage.pieces {
+      not _rest.has(done) and items.get(done) == piece.item and spots.get(done) == piece.spot
+    }
+
+    invariant every done, _ in items {
+      if not _rest.has(done) and fits(done, table, items, spots) { stage.pieces.has(done) }
+    }
+
+    _ = stage.add(id, Piece { item, spot: spots.get(id) else continue })
   }
 
-  for (id, piece) in crowded_out {
-    if place(stage, id, piece.item, piece.spot) is some(after) { stage = after }
+  for id, item in items {
+    invariant is_set_from(stage, table, items, spots)
+
+    if stage.pieces.has(id) { continue }
+    if place(stage, id, item, spots.get(id) else continue) is some(after) { stage = after }
   }
 
   stage
+}
+
+// The stage has only items that have spots, at their present sizes, and each one that fits at its
+// spot is exactly there.
+pub spec fn is_set_from(
+  stage: Stage,
+  table: Table,
+  items: Map<Id, Item>,
+  spots: Map<Id, Spot>,
+) -> Bool {
+  stage.table == table
+    and (every id, piece in stage.pieces { items.get(id) == piece.item and spots.has(id) })
+    and every id, _ in items {
+      if fits(id, table, items, spots) { stage.pieces.get(id)?.spot == spots.get(id) }
+    }
+}
+
+// The item has a spot, where it's on the table and clashes with no other item at its own spot.
+pub spec fn fits(id: Id, table: Table, items: Map<Id, Item>, spots: Map<Id, Spot>) -> Bool {
+  own = items.get(id) else return false
+  wish = spots.get(id) else return false
+  piece = Piece { item: own, spot: wish }
+  table.holds(piece) and every other, item in items {
+    if other != id and spots.get(other) is some(spot) { can_share(piece, Piece { item, spot }) }
+  }
 }
 
 // The item that a pointer is over. A product is on top of its riser.

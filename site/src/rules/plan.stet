@@ -3,7 +3,7 @@ import json { Json }
 import ./camera { Camera }
 import ./items { Id, Item }
 import ./phones { Phone }
-import ./placing { place, set_table }
+import ./placing { fits, is_set_from, place, set_table }
 import ./stage { Spot, Stage, Table }
 
 // An item that has no spot is off the table for this turn.
@@ -24,12 +24,48 @@ fn are_sound(turns: [Turn], items: Map<Id, Item>) -> Bool {
     and turns.filter_map(turn => turn.featured).all(id => items.get(id)?.is_riser() == false)
 }
 
-pub fn Plan.stage(self, turn: Int) -> Stage { set_table(@table, @items, @turns[turn].spots) }
+pub fn Plan.stage(self, turn: Int) -> Stage {
+  claim is_set_from(result, @table, @items, @turns[turn].spots)
 
-pub fn Plan.set_stage(edit self, turn: Int, stage: Stage) { @turns[turn].spots = spots_of(stage) }
+  set_table(@table, @items, @turns[turn].spots)
+}
+
+pub fn Plan.set_stage(edit self, turn: Int, stage: Stage) {
+  claim are_spots_of(stage, @turns[turn].spots)
+  claim @differs_only_in_spots(old self, turn)
+
+  @turns[turn].spots = spots_of(stage)
+}
 
 fn spots_of(stage: Stage) -> Map<Id, Spot> {
+  claim are_spots_of(stage, result)
+
   Map.of(stage.pieces.keys(), id => (id, stage.pieces[id].spot))
+}
+
+spec fn are_spots_of(stage: Stage, spots: Map<Id, Spot>) -> Bool {
+  every id: Id { spots.get(id) == stage.pieces.get(id)?.spot }
+}
+
+spec fn Plan.differs_only_in_spots(self, before: Plan, turn: Int) -> Bool {
+  identical(self, Plan { ..before, turns: @turns })
+    and @turns.size == before.turns.size
+    and every index, was in before.turns {
+      identical(
+        @turns[index],
+        if index == turn { Turn { ..was, spots: @turns[index].spots } } else { was },
+      )
+    }
+}
+
+// A table that's been arranged and kept is the one that's set from the plan afterward.
+pub proof fn a_kept_table_comes_back(kept: Stage, plan: Plan, turn: Int, id: Id) {
+  require 0 <= turn < plan.turns.size, are_spots_of(kept, plan.turns[turn].spots)
+  require kept.table == plan.table,
+    every other, piece in kept.pieces { plan.items.get(other) == piece.item }
+  claim if plan.stage(turn) returns again { again.pieces.get(id) == kept.pieces.get(id) }
+
+  prove if kept.pieces.has(id) { fits(id, plan.table, plan.items, plan.turns[turn].spots) }
 }
 
 // Records where things have had to go after a change of size. Returns the ones that were disturbed.

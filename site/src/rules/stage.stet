@@ -35,7 +35,7 @@ pub fn Piece.carries(self, other: Piece) -> Bool {
     and other.back() <= @back()
 }
 
-fn can_share(a: Piece, b: Piece) -> Bool { a.is_apart_from(b) or a.carries(b) or b.carries(a) }
+pub fn can_share(a: Piece, b: Piece) -> Bool { a.is_apart_from(b) or a.carries(b) or b.carries(a) }
 
 pub fn Table.holds(self, piece: Piece) -> Bool {
   0 <= piece.left() and piece.right() <= @width and 0 <= piece.front() and piece.back() <= @depth
