@@ -33,6 +33,7 @@ pub fn Plan.stage(self, turn: Int) -> Stage {
 pub fn Plan.set_stage(edit self, turn: Int, stage: Stage) {
   claim are_spots_of(stage, @turns[turn].spots)
   claim @differs_only_in_spots(old self, turn)
+  claim if (old self).is_settled() and (old self).could_set(stage) { @is_settled() }
 
   @turns[turn].spots = spots_of(stage)
 }
@@ -43,35 +44,25 @@ fn spots_of(stage: Stage) -> Map<Id, Spot> {
   Map.of(stage.pieces.keys(), id => (id, stage.pieces[id].spot))
 }
 
-spec fn are_spots_of(stage: Stage, spots: Map<Id, Spot>) -> Bool {
-  every id: Id { spots.get(id) == stage.pieces.get(id)?.spot }
-}
-
-spec fn Plan.differs_only_in_spots(self, before: Plan, turn: Int) -> Bool {
-  identical(self, Plan { ..before, turns: @turns })
-    and @turns.size == before.turns.size
-    and every index, was in before.turns {
-      identical(
-        @turns[index],
-        if index == turn { Turn { ..was, spots: @turns[index].spots } } else { was },
-      )
-    }
-}
-
-// A table that's been arranged and kept is the one that's set from the plan afterward.
-pub proof fn a_kept_table_comes_back(kept: Stage, plan: Plan, turn: Int, id: Id) {
-  require 0 <= turn < plan.turns.size, are_spots_of(kept, plan.turns[turn].spots)
-  require kept.table == plan.table,
-    every other, piece in kept.pieces { plan.items.get(other) == piece.item }
-  claim if plan.stage(turn) returns again { again.pieces.get(id) == kept.pieces.get(id) }
-
-  prove if kept.pieces.has(id) { fits(id, plan.table, plan.items, plan.turns[turn].spots) }
-}
-
 // Records where things have had to go after a change of size. Returns the ones that were disturbed.
 pub fn Plan.settle(edit self) -> List<Id> {
+  claim @is_settled() and @turns.size == old @turns.size
+  claim every turn, was in old @turns {
+    keeps_what_fits(old @table, old @items, was.spots, @turns[turn].spots)
+  }
+
   var disturbed = Set<Id>()
   for turn in 0..@turns.size {
+    invariant @turns.size == old @turns.size
+    invariant every done in 0..turn { all_fit(@table, @items, @turns[done].spots) }
+    invariant every at, was in old @turns {
+      if at < turn {
+        keeps_what_fits(@table, @items, was.spots, @turns[at].spots)
+      } else {
+        identical(@turns[at], was)
+      }
+    }
+
     spots = spots_of(@stage(turn))
     for id, spot in @turns[turn].spots {
       if spots.get(id) != spot { disturbed.add(id) }
@@ -85,14 +76,40 @@ pub fn Plan.settle(edit self) -> List<Id> {
 
 // Puts an item as near to a spot as it can go, for one turn. It's false if there's no room.
 pub fn Plan.put(edit self, turn: Int, id: Id, wish: Spot) -> Bool {
+  claim if (old self).is_settled() { @is_settled() }
+  claim if result {
+    @differs_only_in_spots(old self, turn) and @turns[turn].spots.has(id)
+  } else {
+    identical(self, old self)
+  }
+
   @set_stage(turn, place(@stage(turn), id, @items[id], wish) else return false)
   true
 }
 
 // Returns the turns in which the spot is taken. Those are left as they were.
 pub fn Plan.put_in_every_turn(edit self, id: Id, spot: Spot) -> List<Int> {
+  claim if (old self).is_settled() { @is_settled() }
+  claim every turn in 0..@turns.size {
+    if result.has(turn) {
+      identical(@turns[turn], (old @turns)[turn])
+    } else {
+      @turns[turn].spots.get(id) == spot
+    }
+  }
+
   var blocked = List<Int>()
   for turn in 0..@turns.size {
+    invariant @turns.size == old @turns.size and if (old self).is_settled() { @is_settled() }
+    invariant every at in blocked { at < turn }
+    invariant every at in 0..@turns.size {
+      if at >= turn or blocked.has(at) {
+        identical(@turns[at], (old @turns)[at])
+      } else {
+        @turns[at].spots.get(id) == spot
+      }
+    }
+
     match placing.put(@stage(turn), id, @items[id], spot) {
       some(after) => @set_stage(turn, after)
       none => blocked.push(turn)
@@ -102,7 +119,12 @@ pub fn Plan.put_in_every_turn(edit self, id: Id, spot: Spot) -> List<Int> {
   blocked
 }
 
-pub fn Plan.take_off(edit self, turn: Int, id: Id) { @set_stage(turn, @stage(turn).without(id)) }
+pub fn Plan.take_off(edit self, turn: Int, id: Id) {
+  claim if (old self).is_settled() { @is_settled() }
+  claim @differs_only_in_spots(old self, turn) and not @turns[turn].spots.has(id)
+
+  @set_stage(turn, @stage(turn).without(id))
+}
 
 pub fn Plan.middle_for(self, item: Item) -> Spot {
   Spot { x: @table.width / 2, y: (@table.depth - item.size.depth) / 2 }
@@ -110,8 +132,17 @@ pub fn Plan.middle_for(self, item: Item) -> Spot {
 
 // The item goes on the table in this turn if there's room, and is featured if nothing was.
 pub fn Plan.add_item(edit self, turn: Int, item: Item) -> Id {
+  claim if (old self).is_settled() { @is_settled() }
+
   id = unused(@items.keys())
+  spec before = @items
   @items[id] = item
+  prove every it in @turns {
+    if all_fit(@table, before, it.spots) { all_fit(@table, @items, it.spots) }
+  } by {
+    other_items_dont_matter(@table, before, @items, it.spots, id)
+  }
+
   _ = @put(turn, id, @middle_for(item))
   if @turns[turn].featured is none and not item.is_riser() { @turns[turn].featured = id }
   id
@@ -119,15 +150,34 @@ pub fn Plan.add_item(edit self, turn: Int, item: Item) -> Id {
 
 // A product's turns go with it, though one always stays to hold the table.
 pub fn Plan.remove_item(edit self, id: Id) {
+  claim if (old self).is_settled() { @is_settled() }
+
   if @turns.all(turn => turn.featured == id) { @turns[0].featured = none }
   @turns.retain(turn => turn.featured != id)
-  for turn in 0..@turns.size { @take_off(turn, id) }
+  for turn in 0..@turns.size {
+    invariant if (old self).is_settled() {
+      every it in @turns { all_fit(@table, @items, it.spots) }
+    }
+
+    invariant every done in 0..turn { not @turns[done].spots.has(id) }
+
+    @take_off(turn, id)
+  }
+
+  spec before = @items
   @items.retain((other, _) => other != id)
+  prove every it in @turns {
+    if all_fit(@table, before, it.spots) { all_fit(@table, @items, it.spots) }
+  } by {
+    other_items_dont_matter(@table, before, @items, it.spots, id)
+  }
 }
 
 // Adds a last turn, in which a product trades places with the one that was featured before it.
 // Returns the turn's id.
 pub fn Plan.add_turn(edit self, featured: Id) -> ignorable Int {
+  claim if (old self).is_settled() { @is_settled() }
+
   previous = copy @turns[@turns.size - 1]
   id = unused(@turns.map(turn => turn.id))
   @turns.push(Turn { ..previous, id, featured })
@@ -148,14 +198,89 @@ pub fn Plan.add_turn(edit self, featured: Id) -> ignorable Int {
 }
 
 pub fn Plan.move_turn(edit self, id: Int, to: Int) {
+  // Each turn keeps its product and its table.
+  claim is_permutation(@turns, old @turns)
+
   var turns = copy @turns
   moved = turns.remove(turns.find_where(turn => turn.id == id) else return)
   turns.insert(to, moved)
   @turns = turns
 }
 
+pub fn Plan.remove_turn(edit self, turn: Int) {
+  require @turns.size > 1
+  claim identical(@turns[..], (old @turns)[..turn] + (old @turns)[turn + 1..])
+
+  _ = @turns.remove(turn)
+}
+
 fn unused(ids: [Int]) -> Int {
+  claim not ids.has(result)
+
   var id = 1
   while ids.has(id) { id += 1 }
   id
+}
+
+// The rest of this file is for the claims.
+
+spec fn are_spots_of(stage: Stage, spots: Map<Id, Spot>) -> Bool {
+  every id: Id { spots.get(id) == stage.pieces.get(id)?.spot }
+}
+
+spec fn Plan.could_set(self, stage: Stage) -> Bool {
+  stage.table == @table and every id, piece in stage.pieces { @items.get(id) == piece.item }
+}
+
+spec fn Plan.differs_only_in_spots(self, before: Plan, turn: Int) -> Bool {
+  identical(self, Plan { ..before, turns: @turns })
+    and @turns.size == before.turns.size
+    and every index, was in before.turns {
+      identical(
+        @turns[index],
+        if index == turn { Turn { ..was, spots: @turns[index].spots } } else { was },
+      )
+    }
+}
+
+// A table that's been arranged and kept is the one that's set from the plan afterward.
+pub proof fn a_kept_table_comes_back(kept: Stage, plan: Plan, turn: Int, id: Id) {
+  require 0 <= turn < plan.turns.size, are_spots_of(kept, plan.turns[turn].spots)
+  require plan.could_set(kept)
+  claim if plan.stage(turn) returns again { again.pieces.get(id) == kept.pieces.get(id) }
+
+  prove if kept.pieces.has(id) { fits(id, plan.table, plan.items, plan.turns[turn].spots) }
+}
+
+// Everything fits at its spot in every turn, so each table is set exactly as it's planned.
+spec fn Plan.is_settled(self) -> Bool {
+  every turn in @turns { all_fit(@table, @items, turn.spots) }
+}
+
+spec fn all_fit(table: Table, items: Map<Id, Item>, spots: Map<Id, Spot>) -> Bool {
+  every id, _ in spots { fits(id, table, items, spots) }
+}
+
+spec fn keeps_what_fits(
+  table: Table,
+  items: Map<Id, Item>,
+  before: Map<Id, Spot>,
+  after: Map<Id, Spot>,
+) -> Bool {
+  every id, spot in before {
+    if fits(id, table, items, before) { after.get(id) == spot }
+  }
+}
+
+// Adding or removing an item that has no spot leaves the rest fitting.
+proof fn other_items_dont_matter(
+  table: Table,
+  before: Map<Id, Item>,
+  after: Map<Id, Item>,
+  spots: Map<Id, Spot>,
+  id: Id,
+) {
+  require all_fit(table, before, spots), not spots.has(id)
+  require every other: Id { other == id or after.get(other) == before.get(other) }
+  claim all_fit(table, after, spots)
 }

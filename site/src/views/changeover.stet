@@ -39,6 +39,6 @@ pub view MoveList(cue: Cue) {
 
 fn remove_turn() {
   turn = studio.turn
-  studio.change(plan => _ = plan.turns.remove(turn))
+  studio.change(plan => plan.remove_turn(turn))
   studio.go_to_turn(studio.plan.turns[max(turn - 1, 0)].id)
 }
