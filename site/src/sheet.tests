@@ -1,5 +1,8 @@
+import random
 import test_tabs { css, open_tab }
 import ./helpers { enter, open_plan }
+import ./rules/crew { Tape, follow_sheet }
+import ./rules/editing { much_edited }
 import ./rules/samples
 import ./rules/stage { Spot }
 
@@ -62,4 +65,27 @@ test "a long list of marks is printed whole" {
   tab.click("Run sheet")
   tab.set_printing(true)
   expect tab.count(css("tbody tr")) == 120 and tab.is_visible(css("td", text: "DP"))
+}
+
+fn millimeters(centimeters: Str) -> Int {
+  ((centimeters.to_float() else panic("it's a number")) * 10.0).round().to_int_clamped()
+}
+
+test "a crew can set every turn of a much edited plan from the printed sheet alone" {
+  set_time_limit(120s)
+  var rng = random.new(each(0..5))
+  plan = much_edited(edit rng)
+  tab = open_plan(plan)
+  tab.click("Run sheet")
+  tapes = tab.texts(css("tbody td")).chunks(5).map(row => Tape {
+    letter: row[0],
+    surface: row[1],
+    from_left: millimeters(row[2]),
+    from_front: millimeters(row[3]),
+  })
+
+  lists =
+    List.filled_by(plan.turns.size, turn => tab.texts(css("[aria-label=\"Turn {turn + 1}\"] li")))
+  expect not tapes.is_empty()
+  follow_sheet(plan, tapes, lists)
 }

@@ -1,45 +1,11 @@
-import ./helpers { at, cube, riser }
-import ./items { Dimensions }
+import random
+import ./crew { Tape, follow_sheet }
+import ./editing { Edit, apply, much_edited }
 import ./moves { Position, position }
 import ./samples { tea_shop }
+import ./words { instruction }
 
-type Few = Int where 0 <= it <= 7
-
-type Edit =
-  | put(Few, Few, Few, Few)
-  | take_off(Few, Few)
-  | add_cube(Few)
-  | add_riser(Few)
-  | remove(Few)
-  | resize(Few, Few)
-  | add_turn(Few)
-
-fn apply(edit plan: Plan, change: Edit) {
-  (ids, turns) = (plan.items.keys(), plan.turns.size)
-  match change {
-    :put(turn, item, x, y) =>
-      _ = plan.put(turn % turns, ids.get(item) else return, at(x * 115, y * 75))
-    :take_off(turn, item) => plan.take_off(turn % turns, ids.get(item) else return)
-    :add_cube(turn) => _ = plan.add_item(turn % turns, cube())
-    :add_riser(turn) => _ = plan.add_item(turn % turns, riser())
-    :remove(item) => plan.remove_item(ids.get(item) else return)
-    :resize(item, step) => {
-      id = ids.get(item) else return
-      length = 10 + step * 80
-      plan.items[id] =
-        plan.items[id].resized(Dimensions { width: length, depth: length, height: length })
-    }
-    :add_turn(item) =>
-      plan.add_turn(ids.filter(id => not plan.items[id].is_riser()).get(item) else return)
-  }
-
-  _ = plan.settle()
-}
-
-test "a crew that follows the move lists from a bare table sets every turn" (edits: List<Edit>) {
-  var plan = tea_shop()
-  for change in edits[..min(edits.size, 12)] { apply(edit plan, change) }
-
+fn follow_positions(plan: Plan) {
   var table = Map<Id, Position>()
   for index, cue in Show.of(plan).cues {
     for move in cue.moves {
@@ -51,5 +17,40 @@ test "a crew that follows the move lists from a bare table sets every turn" (edi
       expect table.get(id)?.spot == plan.turns[index].spots.get(id)
       expect table.get(id) == position(cue.stage, id)
     }
+  }
+}
+
+// Returns the sentences that were followed.
+fn follow_words(plan: Plan) -> ignorable List<Text> {
+  show = Show.of(plan)
+  tapes = show.marks.map((mark, letter) => Tape {
+    letter,
+    surface: mark.riser.map(id => plan.items[id].name) else "Table",
+    from_left: mark.x,
+    from_front: mark.y,
+  })
+
+  lists = show.cues.map(cue => cue.moves.map(move => instruction(move, cue, show.marks)))
+  follow_sheet(plan, tapes, lists)
+  lists.flat_map(list => list)
+}
+
+test "a crew that follows the move lists from a bare table sets every turn" (edits: List<Edit>) {
+  var plan = tea_shop()
+  for change in edits[..min(edits.size, 12)] { apply(edit plan, change) }
+  follow_positions(plan)
+  follow_words(plan)
+}
+
+test "so it does after long editing, which brings up every kind of sentence" {
+  var rng = random.new(each(0..4)), sentences = List<Text>()
+  for _ in 0..100 {
+    plan = much_edited(edit rng)
+    follow_positions(plan)
+    sentences.append(follow_words(plan))
+  }
+
+  for words in ["Put ", "Move ", "Take ", " on ", " rides along ", " Leave "] {
+    expect sentences.any(sentence => sentence.contains(words))
   }
 }
