@@ -56,6 +56,21 @@ pub fn any_camera(edit rng: random.Rng) -> Camera {
   }
 }
 
+// A camera with any lens and tilt that the page allows. It's raised so as to point roughly at the
+// table `y` from the front, since a long lens would otherwise see nothing.
+pub fn aimed_camera(edit rng: random.Rng, y: Int) -> Camera {
+  (tilt, lens) = (rng.below(71), 13 + rng.below(108))
+  slope = (F64(tilt).to_radians() + (rng.float() - 0.5) * 10.0 / F64(lens)).tan()
+  farthest = (1450.0 / max(slope, 0.1) - F64(y)).to_int_clamped(100, 2500)
+  distance = 100 + rng.below(farthest - 99)
+  Camera {
+    height: (50.0 + slope * F64(distance + y)).to_int_clamped(50, 1500),
+    distance,
+    tilt,
+    lens,
+  }
+}
+
 // A few risers, and then products of all sizes wherever they happen to fit.
 pub fn crowded_stage(edit rng: random.Rng) -> Stage {
   var stage = Stage(desk)

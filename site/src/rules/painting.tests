@@ -1,4 +1,5 @@
 import random
+import ./camera { Camera }
 import ./helpers { any_camera, at, crowded_stage, cube, desk, riser, stage_of }
 
 fn order(stage: Stage, height: Int) -> List<Id> {
@@ -19,4 +20,10 @@ test "a crowded table can always be painted, with everything once" {
   stage = crowded_stage(edit rng)
   painted = back_to_front(stage, any_camera(edit rng).eye(desk.width))
   expect painted.map(solid => solid.id).sorted() == stage.pieces.keys().sorted()
+}
+
+test "so it can from wherever the camera may be" (camera: Camera, seed: u64) {
+  var rng = random.new(seed)
+  stage = crowded_stage(edit rng)
+  expect back_to_front(stage, camera.eye(desk.width)).size == stage.pieces.size
 }

@@ -1,6 +1,6 @@
 import random
 import ./camera { Shape }
-import ./helpers { any_camera, at, crowded_stage, cube, desk, photograph, stage_of }
+import ./helpers { aimed_camera, any_camera, at, crowded_stage, cube, desk, photograph, stage_of }
 
 fn has(runs: [Run], x: F64) -> Bool { runs.any(run => run.from < x < run.to) }
 
@@ -56,13 +56,14 @@ test "the shading agrees with a plain camera that looks at one point at a time" 
     Phone { ..Phone("Not chosen", Shape { width: 1, height: 3 }), is_chosen: false },
   ]
   var rng = random.new(1), seen = 0
+  is_aimed = each(false, true)
   for _ in 0..40 {
     var stage = crowded_stage(edit rng)
     for id in 0..40 {
       if rng.below(4) > 0 { stage = stage.without(id) }
     }
 
-    camera = any_camera(edit rng)
+    camera = if is_aimed { aimed_camera(edit rng, 300) } else { any_camera(edit rng) }
     strips = shade(stage, camera, phones)
     for _ in 0..100 {
       x = F64(rng.below(800)) + 0.5

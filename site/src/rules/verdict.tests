@@ -1,6 +1,6 @@
 import random
 import ./camera { Shape }
-import ./helpers { any_camera, at, cube, photograph, riser, stage_of }
+import ./helpers { aimed_camera, any_camera, at, crowded_stage, cube, photograph, riser, stage_of }
 import ./items { Dimensions, Item, Label }
 import ./phones { Overlay }
 import ./screen { Area }
@@ -71,8 +71,8 @@ fn overlaps_in_photograph(
   area: Area,
   margin: F64,
 ) -> Bool {
-  for step in 0..=300 {
-    z = 20.0 + F64(step) / 5.0
+  for step in 0..=1200 {
+    z = 20.0 + F64(step) / 20.0
     (left, y) = photograph(camera, shape, spot.0 - 30.0, spot.1, z) else continue
     (right, _) = photograph(camera, shape, spot.0 + 30.0, spot.1, z) else continue
     is_across = right > F64(area.left) - margin and left < F64(area.right) + margin
@@ -82,39 +82,76 @@ fn overlaps_in_photograph(
   false
 }
 
-test "overlays and edges agree with a plain pinhole camera" {
-  var rng = random.new(each(0..20)), covered = 0, cropped = 0
-  for _ in 0..100 {
-    camera = any_camera(edit rng)
-    shape = Shape { width: 100, height: 100 + rng.below(150) }
-    (left, top) = (rng.below(600), rng.below(600))
-    area = Area { left, top, right: left + 10 + rng.below(390), bottom: top + 10 + rng.below(390) }
-    (x, y) = (150 + rng.below(500), rng.below(500))
-    phone = Phone { ..with_overlay(area), shape }
-    verdict = judge(stage_of([(cube(), at(x, y))]), 0, camera, [phone])
-    trouble = if verdict is :covered(_, troubles) {
-      troubles[0]
-    } else {
-      Trouble { phone: 0, is_cropped: false, overlays: [] }
-    }
-
-    // The real camera rounds its sines, which can shift a picture by up to 3 thousandths.
-    is_covered = not trouble.overlays.is_empty()
-    margin = if is_covered { 3.0 } else { -3.0 }
-    expect overlaps_in_photograph(camera, shape, (F64(x), F64(y)), area, margin) == is_covered
-
-    var reach = 0.0
-    for (dx, z) in [(-30, 20.0), (30, 20.0), (-30, 80.0), (30, 80.0)] {
-      corner = photograph(camera, shape, F64(x + dx), F64(y), z) else panic("it's in front")
-      reach = max(reach, max((corner.0 - 500.0).abs(), (corner.1 - 500.0).abs()))
-    }
-
-    expect if trouble.is_cropped { reach > 497.0 } else { reach < 503.0 }
-    if is_covered { covered += 1 }
-    if trouble.is_cropped { cropped += 1 }
+// Judges a cube under a random overlay, and checks the trouble that's found against a photograph.
+fn check_against_photograph(edit rng: random.Rng, camera: Camera, x: Int, y: Int) -> Trouble {
+  shape = Shape { width: 100, height: 100 + rng.below(201) }
+  (left, top) = (rng.below(600), rng.below(600))
+  area = Area { left, top, right: left + 10 + rng.below(390), bottom: top + 10 + rng.below(390) }
+  phone = Phone { ..with_overlay(area), shape }
+  verdict = judge(stage_of([(cube(), at(x, y))]), 0, camera, [phone])
+  trouble = if verdict is :covered(_, troubles) {
+    troubles[0]
+  } else {
+    Trouble { phone: 0, is_cropped: false, overlays: [] }
   }
 
-  expect 0 < covered < 100 and 0 < cropped < 100
+  // The real camera rounds its sines, which can shift a picture by up to 3 thousandths.
+  is_covered = not trouble.overlays.is_empty()
+  margin = if is_covered { 3.0 } else { -3.0 }
+  expect overlaps_in_photograph(camera, shape, (F64(x), F64(y)), area, margin) == is_covered
+
+  var reach = 0.0
+  for (dx, z) in [(-30, 20.0), (30, 20.0), (-30, 80.0), (30, 80.0)] {
+    corner = photograph(camera, shape, F64(x + dx), F64(y), z) else panic("it's in front")
+    reach = max(reach, max((corner.0 - 500.0).abs(), (corner.1 - 500.0).abs()))
+  }
+
+  expect if trouble.is_cropped { reach > 497.0 } else { reach < 503.0 }
+  trouble
+}
+
+fn expect_a_mix(troubles: [Trouble]) {
+  expect 0 < troubles.count(it => it.is_cropped) < troubles.size
+  expect 0 < troubles.count(it => it.overlays.is_empty()) < troubles.size
+}
+
+test "overlays and edges agree with a plain pinhole camera" {
+  var rng = random.new(each(0..20)), troubles = List<Trouble>()
+  for _ in 0..100 {
+    (camera, x, y) = (any_camera(edit rng), 150 + rng.below(500), rng.below(500))
+    troubles.push(check_against_photograph(edit rng, camera, x, y))
+  }
+
+  expect_a_mix(troubles)
+}
+
+test "they agree with it for every lens and tilt that the page allows" {
+  var rng = random.new(each(0..20)), troubles = List<Trouble>(), extreme = List<Trouble>()
+  for _ in 0..300 {
+    y = rng.below(500)
+    camera = aimed_camera(edit rng, y)
+    spread = min(350, (camera.distance + y) * 12 / camera.lens)
+    x = 400 - spread + rng.below(2 * spread + 1)
+    trouble = check_against_photograph(edit rng, camera, x, y)
+    troubles.push(trouble)
+    if camera.lens > 80 and camera.tilt > 45 { extreme.push(trouble) }
+  }
+
+  expect_a_mix(troubles)
+  expect_a_mix(extreme)
+}
+
+test "any camera can judge a crowded table on any phones" (
+  camera: Camera,
+  phones: List<Phone>,
+  seed: u64,
+) {
+  var rng = random.new(seed)
+  stage = crowded_stage(edit rng)
+  for id, piece in stage.pieces {
+    if piece.item.is_riser() { continue }
+    expect judge(stage, id, camera, phones + [chatty]) is :clear | :covered(_, _)
+  }
 }
 
 test "the largest measurements don't overflow" {
