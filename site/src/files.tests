@@ -1,6 +1,6 @@
 import json
 import test_tabs { css, open_blank_tab, open_tab }
-import ./helpers { drawn_at, enter, headline }
+import ./helpers { drawn_at, enter, headline, open_plan }
 import ./rules/plan { Plan }
 import ./rules/samples
 
@@ -62,4 +62,42 @@ test "work goes on when the browser's storage is full, with a warning" {
   enter(tab, "From front", "5")
   expect drawn_at(tab, "Jasmine tea") == (500, 50)
   expect tab.is_visible("This browser couldn't save your changes. Download the plan to keep them.")
+}
+
+// The sample, with two products called Tea, a riser called Table and two phones called Tall.
+fn muddled() -> Plan {
+  var plan = samples.tea_shop()
+  plan.items[1].name = "Tea"
+  plan.items[4].name = "Tea"
+  plan.items[5].name = "Table"
+  plan.phones[1].name = "Tall"
+  plan
+}
+
+const clear_moves: List<Text> = [
+  "Put Table 2 at E.",
+  "Put Low riser at F.",
+  "Put Tea at A.",
+  "Put Mooncakes at B on Table 2.",
+  "Put Wild honey at C on Low riser.",
+  "Put Tea 2 at D.",
+]
+
+test "things that share a name in an opened file are numbered, and the page says so" {
+  tab = open_tab("/")
+  tab.add_file("plan.json", "application/json", json.encode(muddled()).bytes)
+  tab.type(css("header input[type=file]"), "plan.json")
+  expect tab.texts(css(".moves li")) == clear_moves
+  expect tab.texts(css("figcaption b")) == ["Tall", "Tall 2", "Foldable"]
+  expect tab.is_visible("Some names were blank or taken, so there's now Tea 2, Table 2 and Tall 2.")
+  tab.click("Undo")
+  expect headline(tab) == "Jasmine tea doesn't pass" and tab.is_disabled("Undo")
+}
+
+test "a plan that was already saved with shared names is kept, and its numbers stay put" {
+  tab = open_plan(muddled())
+  expect tab.texts(css(".moves li")) == clear_moves and tab.is_disabled("Undo")
+  tab.click("Delete Tea")
+  tab.reload()
+  expect drawn_at(tab, "Tea 2") == (190, 380)
 }

@@ -16,6 +16,9 @@ test "a new shape is refused until it makes sense, and is then checked like the 
   tab.type("Phone's name", "Tall")
   tab.click("Add phone")
   expect tab.is_visible("Give it a name that no other phone has.")
+  tab.type("Phone's name", "extra  TALL")
+  tab.click("Add phone")
+  expect tab.is_visible("Give it a name that no other phone has.")
   tab.type("Phone's name", "Tablet")
   tab.type("Height in pixels", "")
   tab.click("Add phone")

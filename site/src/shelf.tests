@@ -105,3 +105,20 @@ test "each measurement goes to its own field, and is saved" {
   tab.reload()
   expect fields.map(field => tab.value(field)) == typed
 }
+
+test "a name that would read like another on the printout is refused, or skipped" {
+  tab = open_tab("/")
+  tab.click("Pick Low riser")
+  for name in ["TALL RISER", "Table"] {
+    enter(tab, "Name", name)
+    expect tab.is_visible("Something else is already called {name}.")
+  }
+
+  enter(tab, "Name", "Tall  riser")
+  expect tab.value("Name") == "Low riser"
+  enter(tab, "Name", "LOW RISER")
+  expect tab.is_visible("Pick LOW RISER")
+  enter(tab, "Name", "riser 1")
+  tab.click("Add a riser")
+  expect tab.value("Name") == "Riser 2"
+}

@@ -4,6 +4,7 @@ import storage
 import extra/undo
 import widgets/toasts
 import ./rules/items { Id }
+import ./rules/naming
 import ./rules/plan { Plan }
 import ./rules/samples
 import ./rules/show { Show }
@@ -15,6 +16,9 @@ data Step { plan: Plan, turn_id: Int }
 live saved =
   storage.slot("plan", samples.tea_shop(), shows_notice: false, on.outside_change: forget_history())
 
+// Whatever was saved, as by an older version of the page, no two things are shown under one name.
+live kept = naming.with_clear_names(@saved.value)
+
 var history = undo.History<Step>.new(max_steps: 200)
 
 // The plan as it would be if the drag that's under way ended now.
@@ -22,7 +26,7 @@ var draft: Plan? = none
 var turn_id = 1
 var picked_id: Id? = none
 
-pub live plan = @draft else @saved.value
+pub live plan = @draft else @kept
 pub live show = Show.of(@plan)
 pub live turn = @plan.turns.find_where(it => it.id == @turn_id) else 0
 pub live cue = @show.cues[@turn]
@@ -42,7 +46,7 @@ pub fn pick(id: Id) { @picked_id = id }
 
 // Shows a change without keeping it. It takes the place of any earlier preview.
 pub fn preview(make: fn(edit Plan)) {
-  var next = @saved.value
+  var next = @kept
   make(edit next)
   @draft = next
 }
@@ -52,7 +56,7 @@ pub fn cancel() { @draft = none }
 // Keeps what's being previewed, as one step.
 pub fn commit() {
   next = @draft.take() else return
-  if next == @saved.value { return }
+  if next == @kept { return }
   @history.record(current_step())
   @saved.set(next)
 }
@@ -85,7 +89,7 @@ pub fn step_forward() {
   if @history.redo(edit step) { restore(step) }
 }
 
-fn current_step() -> Step { Step { plan: @saved.value, turn_id: @turn_id } }
+fn current_step() -> Step { Step { plan: @kept, turn_id: @turn_id } }
 
 fn restore(step: Step) {
   (@draft, @turn_id) = (none, step.turn_id)

@@ -2,11 +2,11 @@
 import random
 import ./helpers { at, cube, riser }
 import ./items { Dimensions, Id, Item }
+import ./naming { unused_name }
 import ./placing { stepped }
 import ./plan { Plan }
 import ./samples { tea_shop }
 import ./stage { Table }
-import ./words { unused_name }
 
 pub type Few = Int where 0 <= it <= 7
 

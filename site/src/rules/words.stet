@@ -110,9 +110,3 @@ pub fn listed(names: [Text]) -> Text {
   if names.size < 2 { return names.join("") }
   "{names[..names.size - 1].join(", ")} and {names[names.size - 1]}"
 }
-
-pub fn unused_name(stem: Str, taken: [Text]) -> Text {
-  var number = 1
-  while taken.has("{stem} {number}") { number += 1 }
-  "{stem} {number}"
-}

@@ -5,8 +5,10 @@ import json
 import uploads
 import widgets/menus
 import widgets/toasts
+import ../rules/naming
 import ../rules/plan { Plan }
 import ../rules/samples
+import ../rules/words
 import ../studio
 
 pub view FileTools() {
@@ -42,10 +44,27 @@ action open(file: File) {
 
   text = await Files.read_text(file)
   if json.try_decode<Plan>(text else "") is some(plan) {
-    start_over(plan)
+    mended = naming.with_clear_names(plan)
+    start_over(mended)
+    announce_new_names(plan, mended)
   } else {
     toasts.show("That file isn't a plan from this page, so nothing has changed.", kind: :error)
   }
+}
+
+fn announce_new_names(given: Plan, mended: Plan) {
+  items = mended.items.filter((id, item) => item.name != given.items[id].name)
+  var new_names = items.map((_, item) => item.name)
+  for at, phone in mended.phones {
+    if phone.name != given.phones[at].name { new_names.push(phone.name) }
+  }
+
+  if new_names.is_empty() { return }
+  toasts.show(
+    "Some names were blank or taken, so there's now {words.listed(new_names)}.",
+    kind: :warning,
+    duration: 10s,
+  )
 }
 
 fn start_over(next: Plan) {

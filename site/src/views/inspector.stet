@@ -2,6 +2,7 @@
 import icons { Icon }
 import widgets/toasts
 import ../rules/items { Color, Dimensions, Id, Item, Label }
+import ../rules/naming
 import ../rules/stage { Piece, Spot }
 import ../rules/words
 import ../studio
@@ -128,7 +129,8 @@ view Whereabouts(id: Id, piece: Piece) {
 
 // The move lists go by name, so two things can't share one.
 fn rename(id: Id, name: Text) {
-  if studio.plan.items.any((other, item) => other != id and item.name == name) {
+  others = studio.plan.items.filter((other, _) => other != id).map((_, item) => item.name)
+  if naming.is_taken(name, others + [naming.table_name]) {
     toasts.show("Something else is already called {name}.", kind: :warning)
   } else {
     studio.change(plan => plan.items[id].name = copy name)

@@ -2,6 +2,7 @@
 import unicode
 import widgets/dialog
 import ../rules/camera { Shape }
+import ../rules/naming
 import ../rules/phones { Phone }
 
 pub view NewPhone(taken: List<Text>, on.add: Phone, on.close) {
@@ -13,7 +14,7 @@ pub view NewPhone(taken: List<Text>, on.add: Phone, on.close) {
   fn submit() {
     typed = unicode.trim(@name)
     (across, down) = (@width else 0, @height else 0)
-    if typed.is_empty() or taken.has(typed) {
+    if typed.is_empty() or naming.is_taken(typed, taken) {
       @problem = "Give it a name that no other phone has."
     } else if not (1 <= across <= 9999 and 1 <= down <= 9999) {
       @problem = "The width and height have to be whole numbers from 1 to 9999."

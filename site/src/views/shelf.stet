@@ -1,8 +1,8 @@
 // Every product and riser in the show, whether it's on the table in this turn or not.
 import icons { Icon }
 import ../rules/items { Color, Item }
+import ../rules/naming
 import ../rules/samples
-import ../rules/words
 import ../studio
 import ./inspector { Inspector }
 
@@ -45,7 +45,7 @@ pub view Shelf() {
 }
 
 fn unused_name(stem: Str) -> Text {
-  words.unused_name(stem, studio.plan.items.map((_, item) => item.name))
+  naming.unused_name(stem, studio.plan.items.map((_, item) => item.name))
 }
 
 fn add_product() {
