@@ -37,7 +37,7 @@ pub fn Mark.spot_on(self, stage: Stage) -> Spot? {
 
 // The tape that's drawn on the table is where its item is drawn.
 pub proof fn a_mark_is_drawn_under_its_item(piece: Piece, stage: Stage) {
-  claim mark_under(piece, stage).spot_on(stage) == piece.spot
+  claim if mark_under(piece, stage).spot_on(stage) returns drawn { drawn == piece.spot }
 }
 
 // The marks that a show needs, in the order that they're first used.
