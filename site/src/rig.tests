@@ -51,3 +51,15 @@ test "the side view has the camera where it's set, and a product up on its riser
   )
   expect box == ["380", "-270", "60", "150"]
 }
+
+test "a phone that crops the label says so on its own badge, and the sheet counts the turn" {
+  tab = open_tab("/")
+  tab.click("Turn 2: Mooncakes")
+
+  // There the tall phone shows 216 mm to the right of the middle, and the others 263.
+  enter(tab, "From left", "58")
+  enter(tab, "From front", "22")
+  expect tab.texts(css("figcaption .badge")) == ["Out of frame", "Passes", "Passes"]
+  tab.click("Run sheet")
+  expect tab.texts(css(".tally")) == ["1 of 4 turns passes. Look again at turns 1, 2 and 3."]
+}

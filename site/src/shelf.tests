@@ -122,3 +122,13 @@ test "a name that would read like another on the printout is refused, or skipped
   tab.click("Add a riser")
   expect tab.value("Name") == "Riser 2"
 }
+
+test "a product that's kept in place for every turn drops out of the later move lists" {
+  tab = open_tab("/")
+  tab.press_in("Jasmine tea on the table", "right")
+  tab.click("Keep here in every turn")
+  expect tab.is_visible("Jasmine tea is here in every turn.")
+  expect tab.texts(css(".turn small")) == ["6 moves", "0 moves", "1 move", "2 moves"]
+  tab.click("Turn 4: Pu'er brick")
+  expect drawn_at(tab, "Jasmine tea") == (340, 110)
+}

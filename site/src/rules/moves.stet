@@ -9,6 +9,11 @@ pub data Position { spot: Spot, elevation: Int }
 pub data Move { key id: Id, from: Position?, to: Position? }
 
 pub fn position(stage: Stage, id: Id) -> Position? {
+  claim (result is none) == not stage.pieces.has(id)
+  claim if result is some(place) {
+    place.spot == stage.pieces[id].spot and place.elevation == stage.block(stage.pieces[id]).bottom
+  }
+
   piece = try stage.pieces.get(id)
   Position { spot: piece.spot, elevation: stage.elevation(piece) }
 }

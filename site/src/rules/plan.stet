@@ -76,6 +76,10 @@ pub fn Plan.settle(edit self) -> List<Id> {
 
 // Puts an item as near to a spot as it can go, for one turn. It's false if there's no room.
 pub fn Plan.put(edit self, turn: Int, id: Id, wish: Spot) -> Bool {
+  claim if placing.put((old self).stage(turn), id, (old @items)[id], wish) is not none {
+    result and @turns[turn].spots.get(id) == wish
+  }
+
   claim if (old self).is_settled() { @is_settled() }
   claim if result {
     @differs_only_in_spots(old self, turn) and @turns[turn].spots.has(id)
@@ -132,6 +136,7 @@ pub fn Plan.middle_for(self, item: Item) -> Spot {
 
 // The item goes on the table in this turn if there's room, and is featured if nothing was.
 pub fn Plan.add_item(edit self, turn: Int, item: Item) -> Id {
+  claim not (old @items).has(result) and @items.get(result) == item
   claim if (old self).is_settled() { @is_settled() }
 
   id = unused(@items.keys())
@@ -150,6 +155,7 @@ pub fn Plan.add_item(edit self, turn: Int, item: Item) -> Id {
 
 // A product's turns go with it, though one always stays to hold the table.
 pub fn Plan.remove_item(edit self, id: Id) {
+  claim not @items.has(id) and every turn in @turns { not turn.spots.has(id) }
   claim if (old self).is_settled() { @is_settled() }
 
   if @turns.all(turn => turn.featured == id) { @turns[0].featured = none }
@@ -200,6 +206,7 @@ pub fn Plan.add_turn(edit self, featured: Id) -> ignorable Int {
 pub fn Plan.move_turn(edit self, id: Int, to: Int) {
   // Each turn keeps its product and its table.
   claim is_permutation(@turns, old @turns)
+  claim if (old @turns).any(turn => turn.id == id) { @turns[to].id == id }
 
   var turns = copy @turns
   moved = turns.remove(turns.find_where(turn => turn.id == id) else return)

@@ -198,6 +198,30 @@ pub proof fn everything_is_held_up(stage: Stage, piece: Piece) {
   claim stage.block(piece).top - stage.block(piece).bottom == piece.item.size.height
 }
 
+// Nothing overhangs: each thing is wholly over the table, and wholly over a riser if it's raised.
+pub proof fn nothing_overhangs(stage: Stage) {
+  claim every _, piece in stage.pieces {
+    block = stage.block(piece)
+    0 <= block.left
+      and block.right <= stage.table.width
+      and 0 <= block.front
+      and block.back <= stage.table.depth
+  }
+
+  claim every _, piece in stage.pieces {
+    block = stage.block(piece)
+    block.bottom == 0 or any _, riser in stage.pieces {
+      base = stage.block(riser)
+      riser.item.is_riser()
+        and base.top == block.bottom
+        and base.left <= block.left
+        and block.right <= base.right
+        and base.front <= block.front
+        and block.back <= base.back
+    }
+  }
+}
+
 // Nothing is ever planned inside something else.
 pub proof fn nothing_overlaps(stage: Stage, point: FinePoint) {
   claim every i, a in stage.pieces {

@@ -55,7 +55,15 @@ pub fn Verdict.blames(self, phone: Int, overlay: Int) -> Bool {
     and troubles.any(it => it.phone == phone and it.overlays.has(overlay))
 }
 
-fn label_of(stage: Stage, id: Id) -> Face? { stage.label(try stage.pieces.get(id)) }
+fn label_of(stage: Stage, id: Id) -> Face? {
+  claim if stage.pieces.get(id) is some(piece) {
+    result == stage.label(piece)
+  } else {
+    result is none
+  }
+
+  stage.label(try stage.pieces.get(id))
+}
 
 fn hiders(label: Face, stage: Stage, eye: Point) -> List<Id> {
   claim are_the_hiders(result, label, stage, eye)
