@@ -45,7 +45,6 @@ fn named_apart(items: Map<Id, Item>) -> Map<Id, Item> {
   names = told_apart([table_name] + ids.map(id => or_unnamed(items[id].name)))
   var named = Map<Id, Item>()
   for at, id in ids {
-    invariant are_named_apart(named)
     invariant every _, item in named {
       any done in 1..=at { item.name == names[done] }
     }

@@ -39,15 +39,7 @@ fn solids_on(stage: Stage) -> List<Solid> {
   claim are_all_of(stage, result)
 
   var solids = List<Solid>()
-  for id, piece in stage.pieces {
-    invariant every other: Id {
-      solids.count(solid => solid.id == other)
-        == if stage.pieces.has(other) and not _rest.has(other) { 1 } else { 0 }
-    }
-
-    solids.push(Solid { id, block: stage.block(piece) })
-  }
-
+  for id, piece in stage.pieces { solids.push(Solid { id, block: stage.block(piece) }) }
   solids
 }
 

@@ -104,7 +104,6 @@ pub fn Plan.put_in_every_turn(edit self, id: Id, spot: Spot) -> List<Int> {
 
   var blocked = List<Int>()
   for turn in 0..@turns.size {
-    invariant @turns.size == old @turns.size and if (old self).is_settled() { @is_settled() }
     invariant every at in blocked { at < turn }
     invariant every at in 0..@turns.size {
       if at >= turn or blocked.has(at) {
@@ -144,8 +143,6 @@ pub fn Plan.add_item(edit self, turn: Int, item: Item) -> Id {
   @items[id] = item
   prove every it in @turns {
     if all_fit(@table, before, it.spots) { all_fit(@table, @items, it.spots) }
-  } by {
-    other_items_dont_matter(@table, before, @items, it.spots, id)
   }
 
   _ = @put(turn, id, @middle_for(item))

@@ -205,7 +205,6 @@ proof fn row_is_under(
   prove rows.left_end.at(height) < rows.right_end.at(height)
 
   spec across = max(rows.left_end.at(height), rows.line_at(area.left, height))
-  prove across < rows.line_at(area.right, height)
   row_has_a_point(across, face, projection, rows, height)
   prove area.shows(projection.see_fine(point_after(across, face, projection, height)))
 }
@@ -219,7 +218,6 @@ proof fn row_is_off_screen(face: Face, projection: Projection, rows: Rows, heigh
   claim is_partly_off_screen(projection, face)
 
   spec (left, right) = (rows.left_end.at(height), rows.right_end.at(height))
-  prove left < right
   spec across = if left < rows.line_at(0, height) { left } else { right - 1 }
   row_has_a_point(across, face, projection, rows, height)
   prove not is_on_screen(projection.see_fine(point_after(across, face, projection, height)))

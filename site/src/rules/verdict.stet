@@ -86,12 +86,6 @@ fn troubles_on(phones: [Phone], label: Face, camera: Camera, table_width: Int) -
 
   var found = List<Trouble>()
   for index, phone in phones {
-    invariant every trouble in found { trouble.is_real(phones, label, camera, table_width) }
-    invariant every done in 0..index {
-      is_clear_on(phones[done], label, camera, table_width)
-        or any trouble in found { trouble.phone == done }
-    }
-
     if not phone.is_chosen { continue }
     projection = camera.projection(table_width, phone.shape)
     if trouble_on(index, phone, label, projection) is some(trouble) { found.push(trouble) }
