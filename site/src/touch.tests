@@ -21,3 +21,41 @@ test "a measurement that's half typed is kept when a finger drags another produc
   tab.click("Pick Jasmine tea")
   expect tab.value("Width") == "12"
 }
+
+// Drags the brick on the table, or the coupon on a phone.
+fn swipe(tab: BrowserTab, screen: Str) {
+  (surface, x) = if screen == "Table" { (css(".board"), 190.0) } else { (css(".sketch"), 150.0) }
+  tab.finger_down(surface, x, 150)
+  tab.finger_move(surface, x - 50.0, 150)
+  tab.finger_up()
+}
+
+// Changes each of a screen's fields in turn, with a swipe after it. Returns what was saved then.
+fn plans_saved(screen: Str, presses_enter: Bool) -> List<Text?> {
+  tab = open_tablet(if presses_enter { "with Enter" } else { "without" })
+  tab.click(test_tabs.role(:tab, screen))
+  pick = if screen == "Table" { "Pick Jasmine tea" } else { "Pick Comments, overlay 3" }
+  tab.click(pick)
+  fields = tab.texts(css(".measure > span:first-child, .name-field > span"))
+  expect fields.size >= 4
+
+  var saved = List<Text?>()
+  for field in fields {
+    tab.type(field, tab.value(field).to_float().map(number => "{number + 1.0}") else "Oolong")
+    if presses_enter { tab.press("enter") }
+    swipe(tab, screen)
+    saved.push(tab.stored(:local, "plan"))
+    tab.store(:local, "plan", none)
+    tab.click(pick)
+  }
+
+  saved
+}
+
+test "in every field, a finger that goes on to drag something does what Enter would have" {
+  set_time_limit(120s)
+  screen = each("Table", "Phones")
+  entered = plans_saved(screen, true)
+  expect not entered.has(none)
+  expect plans_saved(screen, false) == entered
+}
