@@ -24,10 +24,20 @@ test "a measurement that's half typed is kept when a finger drags another produc
 
 // Drags the brick on the table, or the coupon on a phone.
 fn swipe(tab: BrowserTab, screen: Str) {
-  (surface, x) = if screen == "Table" { (css(".board"), 190.0) } else { (css(".sketch"), 150.0) }
-  tab.finger_down(surface, x, 150)
-  tab.finger_move(surface, x - 50.0, 150)
+  if screen == "Table" {
+    tab.finger_down(css(".board"), 190, back_of_brick(tab) + 20.0)
+    tab.finger_move(css(".board"), 140, back_of_brick(tab) + 20.0)
+  } else {
+    tab.finger_down(css(".sketch"), 150, 150)
+    tab.finger_move(css(".sketch"), 100, 150)
+  }
+
   tab.finger_up()
+}
+
+// The drawing's y is measured from the back of the table, so it changes with the table's depth.
+fn back_of_brick(tab: BrowserTab) -> F64 {
+  tab.attribute(css(".piece.tone-indigo .body"), "y")?.to_float() else panic("it's on the table")
 }
 
 // Changes each of a screen's fields in turn, with a swipe after it. Returns what was saved then.

@@ -3,6 +3,7 @@ import ../rules/items { Id }
 import ../rules/placing
 import ../rules/stage { Spot }
 import ../studio
+import ./fields { finish_typing }
 import ./interruptions { Interruptions }
 import ./light { Light }
 import ./pieces { Ghosts, Marks, Pieces }
@@ -34,8 +35,11 @@ pub view Board() {
 
   fn grab(event: PointerEvent) {
     if event.button != 0 or @grip is not none { return }
-    stage = studio.cue.stage
+
+    // The point is found first, since what was typed may be a new size for the table.
     (x, y) = on_table(event)
+    await finish_typing(event)
+    stage = studio.cue.stage
     id = placing.item_at(stage, x, y) else return
     marks = studio.show.marks.keys()
       .filter(mark => mark.riser != id)
@@ -79,7 +83,7 @@ pub view Board() {
     tabindex="-1"
     viewBox={@paper.view_box()}
     style.--ratio={@paper.ratio()}
-    on.pointerdown={grab(event)}
+    on.pointerdown={await grab(event)}
     on.pointermove={drag(event)}
     on.pointerup={release(event)}
     on.pointercancel={abandon()}

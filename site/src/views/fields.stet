@@ -1,4 +1,5 @@
 // Fields that hand over only what's valid, once it has been typed in full.
+import browser
 import unicode
 import widgets/toasts
 
@@ -84,4 +85,12 @@ pub view NameField(label: Str, name: Text, on.set: Text) {
       }
     />
   </label>
+}
+
+// A mouse's press takes the focus from a field, which then hands over what was typed. A finger's
+// doesn't, so a drag has to call this before it changes what's picked and the field goes.
+pub fn finish_typing(press: PointerEvent) {
+  if not (press.touch or press.pen) { return }
+  if document.active_element is some(focused) { focused.blur() }
+  await next_draw()
 }

@@ -3,6 +3,7 @@ import ../rules/phones { Overlay, OverlayKind }
 import ../rules/screen { Area }
 import ../rules/sketching { Corner }
 import ../studio
+import ./fields { finish_typing }
 import ./interruptions { Interruptions }
 
 type Gesture =
@@ -18,6 +19,7 @@ pub view Sketch(phone: Int, kind: OverlayKind, edit picked: Int?) {
 
   fn begin(event: PointerEvent) {
     if event.button != 0 or @held is not none { return }
+    await finish_typing(event)
     @held = (event.id, gesture_at(event))
     studio.preview(_ => {})
   }
@@ -70,7 +72,7 @@ pub view Sketch(phone: Int, kind: OverlayKind, edit picked: Int?) {
     preserveAspectRatio="none"
     role="img"
     aria-label="The overlays on the screen"
-    on.pointerdown={begin(event)}
+    on.pointerdown={await begin(event)}
     on.pointermove={follow(event)}
     on.pointerup={finish(event)}
     on.pointercancel={abandon()}
