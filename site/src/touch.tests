@@ -69,3 +69,18 @@ test "in every field, a finger that goes on to drag something does what Enter wo
   expect not entered.has(none)
   expect plans_saved(screen, false) == entered
 }
+
+// Puts a finger on the middle of a slider and slides it to the right, without lifting it.
+fn slide(tab: BrowserTab, slider: Str) {
+  box = tab.bounding_box(slider)
+  tab.finger_down(slider, box.width / 2.0, box.height / 2.0)
+  tab.finger_move(slider, box.width * 0.8, box.height / 2.0)
+}
+
+test "a slider whose touch is interrupted goes back to what's saved" {
+  tab = open_tablet()
+  slide(tab, "Lens slider")
+  expect tab.value("Lens") != "26"
+  tab.cancel_touch()
+  expect tab.value("Lens") == "26" and tab.value("Lens slider") == "26"
+}
