@@ -84,3 +84,34 @@ test "a slider whose touch is interrupted goes back to what's saved" {
   tab.cancel_touch()
   expect tab.value("Lens") == "26" and tab.value("Lens slider") == "26"
 }
+
+test "however a touch ends, on anything that follows a finger, what's shown is what's saved" {
+  set_time_limit(180s)
+  is_interrupted = each(true, false)
+  tab = open_tablet()
+  sliders = tab.texts(css(".slider .measure > span:first-child")).map(label => "{label} slider")
+  expect sliders.size == tab.count(css("input[type=range]"))
+
+  controls: List<Text> = ["board"] + sliders + ["sketch"]
+  for control in controls {
+    if control == "sketch" { tab.click(test_tabs.role(:tab, "Phones")) }
+    before = downloaded(tab)
+    if sliders.has(control) {
+      slide(tab, control)
+    } else {
+      tab.finger_down(css(".{control}"), 150, 150)
+      tab.finger_move(css(".{control}"), 100, 150)
+    }
+
+    if is_interrupted { tab.cancel_touch() } else { tab.finger_up() }
+    shown = downloaded(tab)
+    tab.reload()
+    expect downloaded(tab) == shown and (shown == before) == is_interrupted
+  }
+}
+
+// A download has the plan as it's shown, whether or not that's been saved.
+fn downloaded(tab: BrowserTab) -> Text {
+  tab.click("Download")
+  tab.downloads().last()?.text() else panic("it was just downloaded")
+}
