@@ -85,6 +85,16 @@ test "a slider whose touch is interrupted goes back to what's saved" {
   expect tab.value("Lens") == "26" and tab.value("Lens slider") == "26"
 }
 
+test "a scroll that begins on a slider leaves the camera alone" {
+  tab = open_tablet()
+  tab.resize(390, 800)
+  box = tab.bounding_box("Lens slider")
+  tab.finger_down("Lens slider", box.width / 2.0, box.height / 2.0)
+  tab.finger_move("Lens slider", box.width / 2.0, -140)
+  tab.finger_up()
+  expect tab.value("Lens") == "26" and tab.is_disabled("Undo")
+}
+
 test "however a touch ends, on anything that follows a finger, what's shown is what's saved" {
   set_time_limit(180s)
   is_interrupted = each(true, false)

@@ -39,7 +39,7 @@ pub view Measure(label: Str, amount: Int, low: Int, high: Int, unit: Unit = :cm,
   </label>
 }
 
-// `on.slide` hears each position on the way, and `on.set` the last.
+// `on.slide` hears each position on the way, and then `on.set` the last, or else `on.interrupt`.
 pub view Slider(
   label: Str,
   amount: Int,
@@ -48,6 +48,7 @@ pub view Slider(
   unit: Unit,
   on.slide: Int,
   on.set: Int,
+  on.interrupt,
 ) {
   <div class="slider">
     <Measure
@@ -68,6 +69,7 @@ pub view Slider(
       on.change={on.set(value * unit.steps)}
       // A slider that's brought back to where it began reports no change.
       on.pointerup={on.set(amount)}
+      on.pointercancel={on.interrupt()}
     />
   </div>
 }

@@ -41,6 +41,7 @@ pub view Rig() {
           unit={setting.unit}
           on.slide={studio.preview(plan => setting.set(edit plan, value))}
           on.set={studio.change(plan => setting.set(edit plan, value))}
+          on.interrupt={studio.cancel()}
         />
       }
       <Measure
