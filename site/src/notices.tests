@@ -1,6 +1,12 @@
 // Some edits reach into turns that aren't showing, so the page has to say what they did there.
-import test_tabs { css, open_tab }
-import ./helpers { enter }
+import json
+import random
+import test_tabs { BrowserTab, css, open_tab }
+import ./helpers { enter, open_plan }
+import ./rules/editing { much_edited }
+import ./rules/items { Id }
+import ./rules/moves { position }
+import ./rules/plan { Plan }
 
 with test_tabs
 
@@ -19,4 +25,57 @@ test "so is one whose riser is pushed out from under it" {
   expect tab.texts(css(".moves li")).has("Put Mooncakes at B.")
   expect tab.is_visible("Tall riser had to move or come off to make room. Check each turn.")
   expect tab.is_visible("Mooncakes went onto or off a riser. Check each turn.")
+}
+
+fn saved_plan(tab: BrowserTab) -> Plan {
+  json.try_decode<Plan>(tab.stored(:local, "plan") else "") else panic("a plan is saved")
+}
+
+// Makes one of the edits that apply to every turn. Returns the item that it was told to move.
+fn edit_throughout(tab: BrowserTab, plan: Plan, edit rng: random.Rng) -> Id? {
+  ids = plan.stage(0).pieces.keys()
+  id = ids[rng.below(ids.size)]
+  name = plan.items[id].name
+  tab.click("Turn 1: {plan.turns[0].featured.map(it => plan.items[it].name) else "No product"}")
+  tab.click("Pick {name}")
+  match rng.below(7) {
+    0 | 1 => enter(tab, "Width", "{1 + rng.below(45)}")
+    2 | 3 => enter(tab, "Depth", "{1 + rng.below(30)}")
+    4 => enter(tab, ["Table width", "Table depth"][rng.below(2)], "{30 + rng.below(40)}")
+    5 => tab.click("Delete {name}")
+    else => {
+      if plan.turns.size > 1 { tab.click("Keep here in every turn") }
+      return id
+    }
+  }
+
+  none
+}
+
+test "whatever an edit lifts or drops, in any turn, is named" {
+  set_time_limit(180s)
+  var rng = random.new(1), changes = 0
+  for _ in 0..60 {
+    before = much_edited(edit rng)
+    if before.stage(0).pieces.is_empty() { continue }
+    tab = open_plan(before)
+    told_to_move = edit_throughout(tab, before, edit rng)
+    (after, notices) = (saved_plan(tab), tab.texts(css(".toast")).join(" "))
+    for at, turn in after.turns {
+      earlier = before.turns.find_where(it => it.id == turn.id) else panic("no turn was added")
+      for id, item in after.items {
+        was = position(before.stage(earlier), id) else continue
+        if id == told_to_move or position(after.stage(at), id)?.elevation == was.elevation {
+          continue
+        }
+
+        expect notices.contains(item.name)
+        changes += 1
+      }
+    }
+
+    tab.close()
+  }
+
+  expect changes > 20
 }
