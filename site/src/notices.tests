@@ -7,6 +7,7 @@ import ./rules/editing { much_edited }
 import ./rules/items { Id }
 import ./rules/moves { position }
 import ./rules/plan { Plan }
+import ./rules/samples
 
 with test_tabs
 
@@ -78,4 +79,24 @@ test "whatever an edit lifts or drops, in any turn, is named" {
   }
 
   expect changes > 20
+}
+
+test "a riser that's made taller takes its product up with no notice" {
+  tab = open_tab("/")
+  tab.click("Pick Low riser")
+  enter(tab, "Height", "13")
+  expect tab.count(css(".toast")) == 0
+}
+
+test "an opened file says what didn't fit in it, and isn't compared with the plan before" {
+  var plan = samples.tea_shop()
+  plan.items[6].size.depth = 20
+  plan.table.depth = 470
+  tab = open_tab("/")
+  tab.add_file("plan.json", "application/json", json.encode(plan).bytes)
+  tab.type(css("header input[type=file]"), "plan.json")
+  expect tab.texts(css(".toast > span")).sorted() == [
+    "Tall riser had to move or come off to make room. Check each turn.",
+    "“Mid-Autumn tea sale” is open. Undo brings back the plan before it.",
+  ]
 }

@@ -3,6 +3,7 @@
 import storage
 import extra/undo
 import widgets/toasts
+import ./rules/footing
 import ./rules/items { Id }
 import ./rules/naming
 import ./rules/plan { Plan }
@@ -66,17 +67,38 @@ pub fn change(make: fn(edit Plan)) {
   commit()
 }
 
-// Changes a size. That can push things aside in turns that aren't showing, so it's announced.
+// Makes a change that reaches turns which aren't showing, and names whatever it lifts or drops.
+pub fn change_throughout(make: fn(edit Plan)) {
+  before = Show.of(@kept)
+  change(make)
+  announce(footing.lifted_or_dropped(before, @show).keys(), "went onto or off a riser")
+}
+
+// Changes a size, which can push things aside in any turn.
 pub fn remeasure(make: fn(edit Plan)) {
   var disturbed = List<Id>()
-  change(plan => {
+  change_throughout(plan => {
     make(edit plan)
     disturbed = plan.settle()
   })
 
-  if disturbed.is_empty() { return }
-  names = words.listed(disturbed.map(id => words.name_of(@plan, id)))
-  toasts.show("{names} had to move or come off to make room. Check each turn.", duration: 10s)
+  announce(disturbed, made_room)
+}
+
+// Puts another plan in this one's place. One from a file may have things that don't fit.
+pub fn start_from(take next: Plan) {
+  disturbed = next.settle()
+  change(plan => plan = copy next)
+  go_to_turn(next.turns[0].id)
+  announce(disturbed, made_room)
+}
+
+const made_room = "had to move or come off to make room"
+
+fn announce(ids: [Id], what_happened: Str) {
+  if ids.is_empty() { return }
+  names = words.listed(ids.map(id => words.name_of(@plan, id)))
+  toasts.show("{names} {what_happened}. Check each turn.", duration: 10s)
 }
 
 pub fn step_back() {

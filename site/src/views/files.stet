@@ -68,7 +68,6 @@ fn announce_new_names(given: Plan, mended: Plan) {
 }
 
 fn start_over(next: Plan) {
-  studio.remeasure(plan => plan = copy next)
-  studio.go_to_turn(next.turns[0].id)
+  studio.start_from(next)
   toasts.show("“{next.title}” is open. Undo brings back the plan before it.")
 }

@@ -155,7 +155,7 @@ fn put(id: Id, wish: Spot) {
 
 fn keep_here(id: Id, spot: Spot) {
   var blocked = List<Int>()
-  studio.change(plan => blocked = plan.put_in_every_turn(id, spot))
+  studio.change_throughout(plan => blocked = plan.put_in_every_turn(id, spot))
   if blocked.is_empty() {
     toasts.show("{words.name_of(studio.plan, id)} is here in every turn.", kind: :success)
   } else {
@@ -166,6 +166,6 @@ fn keep_here(id: Id, spot: Spot) {
 
 fn delete(id: Id) {
   name = words.name_of(studio.plan, id)
-  studio.change(plan => plan.remove_item(id))
+  studio.change_throughout(plan => plan.remove_item(id))
   toasts.show("{name} was deleted from the show. Undo brings it back.")
 }
