@@ -100,3 +100,14 @@ test "an opened file says what didn't fit in it, and isn't compared with the pla
     "“Mid-Autumn tea sale” is open. Undo brings back the plan before it.",
   ]
 }
+
+test "a product that's kept in place says in which turns it's at another height" {
+  tab = open_tab("/")
+  tab.click("Turn 2: Mooncakes")
+  tab.press_in("Low riser on the table", "delete")
+  tab.click("Turn 1: Jasmine tea")
+  tab.click("Pick Wild honey")
+  tab.click("Keep here in every turn")
+  expect tab.texts(css(".toast > span"))
+    == ["Wild honey is on this spot but at another height in turn 2, so it still has to be moved."]
+}
