@@ -8,6 +8,7 @@ import ./rules/items { Id }
 import ./rules/moves { position }
 import ./rules/plan { Plan }
 import ./rules/samples
+import ./rules/show { Show }
 
 with test_tabs
 
@@ -32,18 +33,21 @@ fn saved_plan(tab: BrowserTab) -> Plan {
   json.try_decode<Plan>(tab.stored(:local, "plan") else "") else panic("a plan is saved")
 }
 
+fn pick_in_first_turn(tab: BrowserTab, plan: Plan, id: Id) {
+  tab.click("Turn 1: {plan.turns[0].featured.map(it => plan.items[it].name) else "No product"}")
+  tab.click("Pick {plan.items[id].name}")
+}
+
 // Makes one of the edits that apply to every turn. Returns the item that it was told to move.
 fn edit_throughout(tab: BrowserTab, plan: Plan, edit rng: random.Rng) -> Id? {
   ids = plan.stage(0).pieces.keys()
   id = ids[rng.below(ids.size)]
-  name = plan.items[id].name
-  tab.click("Turn 1: {plan.turns[0].featured.map(it => plan.items[it].name) else "No product"}")
-  tab.click("Pick {name}")
+  pick_in_first_turn(tab, plan, id)
   match rng.below(7) {
     0 | 1 => enter(tab, "Width", "{1 + rng.below(45)}")
     2 | 3 => enter(tab, "Depth", "{1 + rng.below(30)}")
     4 => enter(tab, ["Table width", "Table depth"][rng.below(2)], "{30 + rng.below(40)}")
-    5 => tab.click("Delete {name}")
+    5 => tab.click("Delete {plan.items[id].name}")
     else => {
       if plan.turns.size > 1 { tab.click("Keep here in every turn") }
       return id
@@ -110,4 +114,26 @@ test "a product that's kept in place says in which turns it's at another height"
   tab.click("Keep here in every turn")
   expect tab.texts(css(".toast > span"))
     == ["Wild honey is on this spot but at another height in turn 2, so it still has to be moved."]
+}
+
+test "a thing is said to be here in every turn exactly when no later turn has to move it" {
+  set_time_limit(180s)
+  var rng = random.new(1), outcomes = Set<Bool>()
+  for _ in 0..30 {
+    plan = much_edited(edit rng)
+    stage = plan.stage(0)
+
+    // The raised products are the likeliest to be at another height.
+    id = stage.pieces.keys().max_by(it => stage.elevation(stage.pieces[it])) else continue
+    if plan.turns.size == 1 { continue }
+    tab = open_plan(plan)
+    pick_in_first_turn(tab, plan, id)
+    tab.click("Keep here in every turn")
+    stays = Show.of(saved_plan(tab)).cues[1..].all(cue => cue.moves.all(move => move.id != id))
+    expect tab.is_visible("{plan.items[id].name} is here in every turn.") == stays
+    outcomes.add(stays)
+    tab.close()
+  }
+
+  expect outcomes.size == 2
 }
