@@ -1,7 +1,7 @@
 // A plan, worked out turn by turn. Both the screen and the printout are drawn from this.
 import ./items { Id }
 import ./marks { Mark, are_all_different, lettered, mark_under, marks_for }
-import ./moves { Move, are_the_changes, moves_between }
+import ./moves { Move, are_the_changes, moves_between, position }
 import ./placing { is_set_from }
 import ./plan { Plan }
 import ./stage { Stage }
@@ -77,4 +77,19 @@ pub fn Show.users_of(self, mark: Mark) -> List<Id> {
   }
 
   users.keys()
+}
+
+// The turns in which an item isn't where it is in this one, counting its height.
+pub fn Show.turns_unlike(self, turn: Int, id: Id) -> List<Int> {
+  claim every at, cue in @cues {
+    result.has(at) == (position(cue.stage, id) != position(@cues[turn].stage, id))
+  }
+
+  here = position(@cues[turn].stage, id)
+  var turns = List<Int>()
+  for at, cue in @cues {
+    if position(cue.stage, id) != here { turns.push(at) }
+  }
+
+  turns
 }

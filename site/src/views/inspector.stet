@@ -156,13 +156,23 @@ fn put(id: Id, wish: Spot) {
 fn keep_here(id: Id, spot: Spot) {
   var blocked = List<Int>()
   studio.change_throughout(plan => blocked = plan.put_in_every_turn(id, spot))
-  if blocked.is_empty() {
-    toasts.show("{words.name_of(studio.plan, id)} is here in every turn.", kind: :success)
-  } else {
-    turns = words.listed(blocked.map(turn => "turn {turn + 1}"))
-    toasts.show("That spot is taken in {turns}, so nothing changed there.", kind: :warning)
+  name = words.name_of(studio.plan, id)
+  unlike = studio.show.turns_unlike(studio.turn, id)
+  if unlike.is_empty() { toasts.show("{name} is here in every turn.", kind: :success) }
+  if not blocked.is_empty() {
+    toasts.show("That spot is taken in {numbered(blocked)}, so nothing changed there.", kind: :warning)
+  }
+
+  uneven = unlike.filter(turn => not blocked.has(turn))
+  if not uneven.is_empty() {
+    toasts.show(
+      "{name} is on this spot but at another height in {numbered(uneven)}, so it still has to be moved.",
+      kind: :warning,
+    )
   }
 }
+
+fn numbered(turns: [Int]) -> Text { words.listed(turns.map(turn => "turn {turn + 1}")) }
 
 fn delete(id: Id) {
   name = words.name_of(studio.plan, id)
