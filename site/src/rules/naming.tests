@@ -18,6 +18,13 @@ test "names that differ only in capitals, spacing or how an accent was typed are
   expect mended(["Ros\u{e9}", "Rose\u{301}", "Rose"]) == ["Ros\u{e9}", "Rose\u{301} 2", "Rose"]
 }
 
+test "a character that doesn't show, as pasted text can have, doesn't make a name different" {
+  unseen = each("\u{200b}", "\u{200e}", "\u{2060}", "\u{ad}", "\u{fe0f}")
+  expect mended(["龙井茶", "龙{unseen}井茶"]) == ["龙井茶", "龙{unseen}井茶 2"]
+  expect mended(["Red tea", "Red {unseen} tea"]) == ["Red tea", "Red {unseen} tea 2"]
+  expect mended([unseen, "Table{unseen}"]) == ["Unnamed", "Table{unseen} 2"]
+}
+
 test "nothing is left blank, or named like the table" {
   expect mended(["", " ", "table"]) == ["Unnamed", "Unnamed 2", "table 2"]
 }
