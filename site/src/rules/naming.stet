@@ -7,8 +7,11 @@ import ./plan { Plan }
 // The list of tape marks says "Table" where it would otherwise name a riser.
 pub const table_name = "Table"
 
-// Names read alike if they differ only in capitals or spacing.
-fn reading(name: Str) -> Text { unicode.name_key(unicode.words(name).list().join(" ")) }
+// Names read alike if they differ only in capitals, spacing or characters that don't show.
+fn reading(name: Str) -> Text {
+  visible = unicode.split_where(name, unicode.is_default_ignorable).join("")
+  unicode.name_key(unicode.words(visible).list().join(" "))
+}
 
 pub fn is_taken(name: Str, taken: [Text]) -> Bool {
   taken.any(other => reading(other) == reading(name))
