@@ -44,6 +44,13 @@ test "a turn that has lost its product gives way to the next one that's added" {
   expect plan.turns.map(turn => (turn.featured, turn.spots[2])) == [(2, at(100, 400))]
 }
 
+test "adding a turn keeps an opening turn that features nothing" {
+  var plan = tea_shop()
+  plan.turns[0].featured = none
+  plan.add_turn(2)
+  expect plan.turns.map(turn => turn.featured) == [none, 2, 3, 4, 2]
+}
+
 test "settling says what had to move, and leaves a sound plan alone" {
   var plan = pair()
   plan.table.depth = 450
