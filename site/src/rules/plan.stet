@@ -180,6 +180,13 @@ pub fn Plan.remove_item(edit self, id: Id) {
 // Returns the turn's id.
 pub fn Plan.add_turn(edit self, featured: Id) -> ignorable Int {
   claim if (old self).is_settled() { @is_settled() }
+  claim @turns[@turns.size - 1].id == result and @turns[@turns.size - 1].featured == featured
+
+  // Every turn is kept as it was, unless there was just one and it had no product.
+  claim if old @turns.size > 1 or (old @turns)[0].featured is not none {
+    @turns.size == old @turns.size + 1
+      and every at, was in old @turns { identical(@turns[at], was) }
+  }
 
   previous = copy @turns[@turns.size - 1]
   id = unused(@turns.map(turn => turn.id))
