@@ -192,8 +192,8 @@ pub fn Plan.add_turn(edit self, featured: Id) -> ignorable Int {
   id = unused(@turns.map(turn => turn.id))
   @turns.push(Turn { ..previous, id, featured })
 
-  // A turn with no product was only there to hold the table.
-  @turns.retain(it => it.featured is not none)
+  // A lone turn with no product was only there to hold the table.
+  if @turns.size == 2 and previous.featured is none { _ = @turns.remove(0) }
   turn = @turns.size - 1
   vacated = previous.spots.get(featured)
   if previous.featured is some(outgoing) and previous.spots.get(outgoing) is some(spotlight) {
