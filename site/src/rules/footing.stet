@@ -30,7 +30,8 @@ pub proof fn a_new_height_is_noticed(id: Id, before: Stage, after: Stage) {
       and from.spot == to.spot
       and from.elevation != to.elevation {
     has_new_footing(id, before, after) or any riser, base in after.pieces {
-      base.carries(after.pieces[id]) and before.pieces.get(riser)?.carries(before.pieces[id]) == true
+      base.carries(after.pieces[id])
+        and before.pieces.get(riser)?.carries(before.pieces[id]) == true
     }
   }
 }

@@ -160,7 +160,10 @@ fn keep_here(id: Id, spot: Spot) {
   unlike = studio.show.turns_unlike(studio.turn, id)
   if unlike.is_empty() { toasts.show("{name} is here in every turn.", kind: :success) }
   if not blocked.is_empty() {
-    toasts.show("That spot is taken in {numbered(blocked)}, so nothing changed there.", kind: :warning)
+    toasts.show(
+      "That spot is taken in {numbered(blocked)}, so nothing changed there.",
+      kind: :warning,
+    )
   }
 
   uneven = unlike.filter(turn => not blocked.has(turn))
