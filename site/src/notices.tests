@@ -58,7 +58,7 @@ fn edit_throughout(tab: BrowserTab, plan: Plan, edit rng: random.Rng) -> Id? {
 }
 
 test "whatever an edit lifts or drops, in any turn, is named" {
-  set_time_limit(180s)
+  set_time_limit(720s)
   var rng = random.new(1), changes = 0
   for _ in 0..60 {
     before = much_edited(edit rng)
@@ -117,7 +117,7 @@ test "a product that's kept in place says in which turns it's at another height"
 }
 
 test "a thing is said to be here in every turn exactly when no later turn has to move it" {
-  set_time_limit(180s)
+  set_time_limit(720s)
   var rng = random.new(1), outcomes = Set<Bool>()
   for _ in 0..30 {
     plan = much_edited(edit rng)

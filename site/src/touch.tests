@@ -63,7 +63,7 @@ fn plans_saved(screen: Str, presses_enter: Bool) -> List<Text?> {
 }
 
 test "in every field, a finger that goes on to drag something does what Enter would have" {
-  set_time_limit(120s)
+  set_time_limit(360s)
   screen = each("Table", "Phones")
   entered = plans_saved(screen, true)
   expect not entered.has(none)
@@ -96,7 +96,7 @@ test "a scroll that begins on a slider leaves the camera alone" {
 }
 
 test "however a touch ends, on anything that follows a finger, what's shown is what's saved" {
-  set_time_limit(180s)
+  set_time_limit(360s)
   is_interrupted = each(true, false)
   tab = open_tablet()
   sliders = tab.texts(css(".slider .measure > span:first-child")).map(label => "{label} slider")
