@@ -80,3 +80,12 @@ test "an overlay's edges can be typed, and can't cross" {
   tab.click("Add in the middle")
   expect edges(tab) == [35.0, 42.0, 65.0, 58.0]
 }
+
+test "a double click on Remove takes one overlay, and not the next one too" {
+  tab = open_phone("Classic")
+  tab.click("Check on Foldable")
+  tab.double_click("Remove Coupon, overlay 2")
+  expect tab.texts(css(".tools li .plain")).size == 4
+  expect headline(tab) == "Jasmine tea doesn't pass"
+  expect reasons(tab) == "Its label is under the comments on Classic."
+}

@@ -86,3 +86,10 @@ test "reordering the turns keeps each one's table, and works out the moves again
   expect drawn_at(tab, "Jasmine tea") == (330, 110)
   expect moves(tab) == ["Move Jasmine tea from A to G."]
 }
+
+test "a double click on a turn's Remove takes one turn, on a narrow screen too" {
+  tab = open_tab("/")
+  tab.resize(390, 800)
+  tab.double_click("Remove turn 1")
+  expect tab.texts(css(".turn b")) == ["Mooncakes", "Wild honey", "Pu'er brick"]
+}
