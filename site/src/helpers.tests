@@ -10,6 +10,10 @@ pub fn open_plan(plan: Plan) -> BrowserTab {
   tab
 }
 
+pub fn saved_plan(tab: BrowserTab) -> Plan {
+  json.try_decode<Plan>(tab.stored(:local, "plan") else "") else panic("a plan is saved")
+}
+
 pub fn point_on_table(tab: BrowserTab, x: Int, y: Int) {
   tab.point_at(css(".board"), F64(x), F64(550 - y))
 }

@@ -2,7 +2,7 @@
 import json
 import random
 import test_tabs { BrowserTab, css, open_tab }
-import ./helpers { enter, open_plan }
+import ./helpers { enter, open_plan, saved_plan }
 import ./rules/editing { much_edited }
 import ./rules/items { Id }
 import ./rules/moves { position }
@@ -27,10 +27,6 @@ test "so is one whose riser is pushed out from under it" {
   expect tab.texts(css(".moves li")).has("Put Mooncakes at B.")
   expect tab.is_visible("Tall riser had to move or come off to make room. Check each turn.")
   expect tab.is_visible("Mooncakes went onto or off a riser. Check each turn.")
-}
-
-fn saved_plan(tab: BrowserTab) -> Plan {
-  json.try_decode<Plan>(tab.stored(:local, "plan") else "") else panic("a plan is saved")
 }
 
 fn pick_in_first_turn(tab: BrowserTab, plan: Plan, id: Id) {
