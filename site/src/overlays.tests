@@ -89,3 +89,13 @@ test "a double click on Remove takes one overlay, and not the next one too" {
   expect headline(tab) == "Jasmine tea doesn't pass"
   expect reasons(tab) == "Its label is under the comments on Classic."
 }
+
+test "a click after a pause removes the next overlay, and so does each press of a key" {
+  tab = open_phone("Tall")
+  tab.double_click("Remove Host bar, overlay 1")
+  test_tabs.wait(1s)
+  tab.click("Remove Coupon, overlay 1")
+  tab.press_in("Remove Comments, overlay 1", "enter")
+  tab.press("enter")
+  expect tab.texts(css(".tools li .plain")) == ["Buttons"]
+}

@@ -3,6 +3,7 @@ import icons { Icon }
 import ../rules/show { Cue }
 import ../rules/words
 import ../studio
+import ./remover { RemoveButton }
 
 pub view Changeover() {
   turn = studio.turn
@@ -13,14 +14,13 @@ pub view Changeover() {
         if turn == 0 { "To set up turn 1" } else { "From turn {turn} to turn {turn + 1}" }
       </h2>
       if studio.plan.turns.size > 1 {
-        <button
-          class="ghost icon small"
+        <RemoveButton
           aria-label="Remove turn {turn + 1}"
           data-tip="Remove turn {turn + 1}"
-          on.click={remove_turn()}
+          on.remove={remove_turn()}
         >
           <Icon name={icons.trash}/>
-        </button>
+        </RemoveButton>
       }
     </header>
     <MoveList cue={studio.cue}/>

@@ -7,6 +7,7 @@ import ../studio
 import ./fields { Measure }
 import ./frames { Banner }
 import ./phone { Handset }
+import ./remover { RemoveButton }
 import ./sketch { Sketch }
 
 pub view OverlayEditor(index: Int, phone: Phone) {
@@ -79,9 +80,9 @@ pub view OverlayEditor(index: Int, phone: Phone) {
               <span class="badge danger">"Covers the label"</span>
             }
           </button>
-          <button class="ghost icon small" aria-label="Remove {name}" on.click={remove(at)}>
+          <RemoveButton aria-label="Remove {name}" on.remove={remove(at)}>
             <Icon name={icons.x}/>
-          </button>
+          </RemoveButton>
           if @picked == at {
             <Edges
               area={overlay.area}
