@@ -45,20 +45,26 @@ pub fn apply(edit plan: Plan, change: Edit) {
     :add_riser(turn) => add(edit plan, turn % turns, riser())
     :remove(item) => plan.remove_item(ids.get(item) else return)
     :resize(item, step) => {
-      id = ids.get(item) else return
       length = 10 + step * 80
-      plan.items[id] =
-        plan.items[id].resized(Dimensions { width: length, depth: length, height: length })
-      _ = plan.settle()
+      size = Dimensions { width: length, depth: length, height: length }
+      resize(edit plan, ids.get(item) else return, size)
     }
-    :resize_table(width, depth) => {
-      plan.table = Table { width: 300 + width * 145, depth: 300 + depth * 85 }
-      _ = plan.settle()
-    }
+    :resize_table(width, depth) =>
+      resize_table(edit plan, Table { width: 300 + width * 145, depth: 300 + depth * 85 })
     :add_turn(item) => plan.add_turn(products(plan).get(item) else return)
     :move_turn(turn, to) => plan.move_turn(plan.turns[turn % turns].id, to % turns)
     :remove_turn(turn) => if turns > 1 { plan.remove_turn(turn % turns) }
   }
+}
+
+pub fn resize(edit plan: Plan, id: Id, size: Dimensions) {
+  plan.items[id] = plan.items[id].resized(size)
+  _ = plan.settle()
+}
+
+pub fn resize_table(edit plan: Plan, table: Table) {
+  plan.table = table
+  _ = plan.settle()
 }
 
 fn add(edit plan: Plan, turn: Int, item: Item) {
