@@ -20,12 +20,12 @@ test "a product that a new size drops from its riser is named" {
   expect tab.is_visible("Wild honey went onto or off a riser. Check each turn.")
 }
 
-test "so is one whose riser is pushed out from under it" {
+test "so is one that has outgrown its riser" {
   tab = open_tab("/")
   tab.click("Pick Mooncakes")
   enter(tab, "Width", "21")
   expect tab.texts(css(".moves li")).has("Put Mooncakes at B.")
-  expect tab.is_visible("Tall riser had to move or come off to make room. Check each turn.")
+  expect tab.is_visible("Mooncakes had to move or come off to make room. Check each turn.")
   expect tab.is_visible("Mooncakes went onto or off a riser. Check each turn.")
 }
 

@@ -37,7 +37,9 @@ test "with a very long lens, the page says that there's no clear spot" {
 test "a smaller table says what it has pushed aside, and Undo puts that back" {
   tab = open_tab("/")
   enter(tab, "Table depth", "47")
-  expect tab.is_visible("Tall riser had to move or come off to make room. Check each turn.")
+  expect tab.is_visible(
+    "Mooncakes, Pu'er brick and Tall riser had to move or come off to make room. Check each turn."
+  )
   tab.click("Undo")
   expect drawn_at(tab, "Tall riser") == (400, 350)
 }

@@ -67,19 +67,22 @@ pub fn change(make: fn(edit Plan)) {
   commit()
 }
 
-// Makes a change that reaches turns which aren't showing, and names whatever it lifts or drops.
-pub fn change_throughout(make: fn(edit Plan)) {
+// Makes a change that reaches turns which aren't showing, and names whatever it lifts or drops,
+// apart from the item that it was told to move.
+pub fn change_throughout(make: fn(edit Plan), told_to_move: Id? = none) {
   before = Show.of(@kept)
   change(make)
-  announce(footing.lifted_or_dropped(before, @show).keys(), "went onto or off a riser")
+  ids = footing.lifted_or_dropped(before, @show).keys().filter(id => id != told_to_move)
+  announce(ids, "went onto or off a riser")
 }
 
 // Changes a size, which can push things aside in any turn.
 pub fn remeasure(make: fn(edit Plan)) {
   var disturbed = List<Id>()
   change_throughout(plan => {
+    before = copy plan
     make(edit plan)
-    disturbed = plan.settle()
+    disturbed = plan.refit(before)
   })
 
   announce(disturbed, made_room)

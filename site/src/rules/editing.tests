@@ -24,7 +24,7 @@ pub type Edit =
   | move_turn(turn: Few, to: Few)
   | remove_turn(turn: Few)
 
-// As on the page, only a change of size is followed by settling.
+// As on the page, only a change of size is followed by making room.
 pub fn apply(edit plan: Plan, change: Edit) {
   (ids, turns) = (plan.items.keys(), plan.turns.size)
   match change {
@@ -58,13 +58,15 @@ pub fn apply(edit plan: Plan, change: Edit) {
 }
 
 pub fn resize(edit plan: Plan, id: Id, size: Dimensions) {
+  before = copy plan
   plan.items[id] = plan.items[id].resized(size)
-  _ = plan.settle()
+  _ = plan.refit(before)
 }
 
 pub fn resize_table(edit plan: Plan, table: Table) {
+  before = copy plan
   plan.table = table
-  _ = plan.settle()
+  _ = plan.refit(before)
 }
 
 fn add(edit plan: Plan, turn: Int, item: Item) {

@@ -4,7 +4,7 @@ import ./moves { position }
 import ./show { Show }
 import ./stage { Stage }
 
-// The products that are on the same spot after an edit but not on the same thing, in any turn.
+// The products that are still on the table after an edit but not on the same thing, in any turn.
 pub fn lifted_or_dropped(before: Show, after: Show) -> Set<Id> {
   var found = Set<Id>()
   for cue in after.cues {
@@ -20,14 +20,13 @@ pub fn lifted_or_dropped(before: Show, after: Show) -> Set<Id> {
 fn has_new_footing(id: Id, before: Stage, after: Stage) -> Bool {
   was = before.pieces.get(id) else return false
   piece = after.pieces.get(id) else return false
-  was.spot == piece.spot and before.riser_under(was) != after.riser_under(piece)
+  before.riser_under(was) != after.riser_under(piece)
 }
 
-// Nothing that stays on its spot changes height unnoticed, unless it rises with its own riser.
+// Nothing changes height unnoticed, unless it rises with its own riser.
 pub proof fn a_new_height_is_noticed(id: Id, before: Stage, after: Stage) {
   claim if position(before, id) is some(from)
       and position(after, id) is some(to)
-      and from.spot == to.spot
       and from.elevation != to.elevation {
     has_new_footing(id, before, after) or any riser, base in after.pieces {
       base.carries(after.pieces[id])

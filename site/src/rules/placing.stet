@@ -58,7 +58,7 @@ fn obstacles(stage: Stage, id: Id) -> Stage {
 
 // The nearest free spot is either in line with `wish` or tight against an edge, both across and
 // along. These are all such spots, nearest first.
-fn snug_spots(stage: Stage, item: Item, wish: Spot) -> List<Spot> {
+pub fn snug_spots(stage: Stage, item: Item, wish: Spot) -> List<Spot> {
   var across: List<Int> = [0, stage.table.width], along: List<Int> = [0, stage.table.depth]
   for _, piece in stage.pieces {
     across.extend([piece.left(), piece.right()])

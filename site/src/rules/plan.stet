@@ -4,6 +4,7 @@ import ./camera { Camera }
 import ./items { Id, Item }
 import ./phones { Phone }
 import ./placing { fits, is_set_from, place, set_table }
+import ./refitting { refitted }
 import ./stage { Spot, Stage, Table }
 
 // An item that has no spot is off the table for this turn.
@@ -44,14 +45,14 @@ fn spots_of(stage: Stage) -> Map<Id, Spot> {
   Map.of(stage.pieces.keys(), id => (id, stage.pieces[id].spot))
 }
 
-// Records where things have had to go after a change of size. Returns the ones that were disturbed.
+// Records where things have had to go in a plan from a file. Returns the ones that were disturbed.
 pub fn Plan.settle(edit self) -> List<Id> {
   claim @is_settled() and @turns.size == old @turns.size
   claim every turn, was in old @turns {
     keeps_what_fits(old @table, old @items, was.spots, @turns[turn].spots)
   }
 
-  var disturbed = Set<Id>()
+  before = copy self
   for turn in 0..@turns.size {
     invariant @turns.size == old @turns.size
     invariant every done in 0..turn { all_fit(@table, @items, @turns[done].spots) }
@@ -63,16 +64,30 @@ pub fn Plan.settle(edit self) -> List<Id> {
       }
     }
 
-    spots = spots_of(@stage(turn))
-    for id, spot in @turns[turn].spots {
-      if spots.get(id) != spot { disturbed.add(id) }
-    }
-
-    @turns[turn].spots = spots
+    @turns[turn].spots = spots_of(@stage(turn))
   }
 
-  @items.keys().filter(id => disturbed.has(id))
+  @disturbed_since(before)
 }
+
+// Makes room in every turn, now that the sizes aren't those of `before`. Returns what was
+// disturbed.
+pub fn Plan.refit(edit self, before: Plan) -> List<Id> {
+  require @turns.size == before.turns.size
+
+  for turn in 0..@turns.size {
+    @turns[turn].spots = spots_of(refitted(before.stage(turn), @table, @items))
+  }
+
+  @disturbed_since(before)
+}
+
+// The items that have moved or come off in any turn.
+fn Plan.disturbed_since(self, before: Plan) -> List<Id> {
+  @items.keys().filter(id => @spots_in_turns(id) != before.spots_in_turns(id))
+}
+
+fn Plan.spots_in_turns(self, id: Id) -> List<Spot?> { @turns.map(turn => turn.spots.get(id)) }
 
 // Puts an item as near to a spot as it can go, for one turn. It's false if there's no room.
 pub fn Plan.put(edit self, turn: Int, id: Id, wish: Spot) -> Bool {

@@ -106,17 +106,21 @@ fn fate_of(id: Id, before: Stage, plan: Plan) -> Fate {
       and not can_share(wish, piece)
   })
 
-  if not was.item.is_riser() {
-    expect is_nearest(found, wish, plan.table, it => others.has_room_for(it))
-    return if found is none { :came_off } else { :moved }
-  }
-
+  // A riser lifts no product that has stayed on its spot, unless that was on it already.
   load = others.pieces.filter((_, piece) => after.pieces.get(id)?.carries(piece) == true)
   expect load.all(
     (other, piece) => was.carries(before.pieces[other]) or piece.spot != before.pieces[other].spot
   )
+
+  // The spot of a product on another riser isn't free, since that riser might have come off.
+  raised = before.pieces.filter((_, it) => before.elevation(it) > 0 and not was.carries(it))
   expect is_nearest(found, wish, plan.table, it => {
-    others.pieces.all((other, piece) => load.has(other) or it.is_apart_from(piece))
+    raised.all((_, piece) => it.is_apart_from(piece))
+      and if was.item.is_riser() {
+        others.pieces.all((other, piece) => load.has(other) or it.is_apart_from(piece))
+      } else {
+        others.has_room_for(it)
+      }
   })
 
   if found is none { :came_off } else { :moved }

@@ -127,7 +127,7 @@ pub spec fn Stage.can_slide(self, id: Id, to: Spot) -> Bool {
   }
 }
 
-fn Piece.shifted(self, from: Spot, to: Spot) -> Piece {
+pub fn Piece.shifted(self, from: Spot, to: Spot) -> Piece {
   Piece { ..self, spot: Spot { x: @spot.x + to.x - from.x, y: @spot.y + to.y - from.y } }
 }
 

@@ -155,7 +155,7 @@ fn put(id: Id, wish: Spot) {
 
 fn keep_here(id: Id, spot: Spot) {
   var blocked = List<Int>()
-  studio.change_throughout(plan => blocked = plan.put_in_every_turn(id, spot))
+  studio.change_throughout(plan => blocked = plan.put_in_every_turn(id, spot), told_to_move: id)
   name = words.name_of(studio.plan, id)
   unlike = studio.show.turns_unlike(studio.turn, id)
   if unlike.is_empty() { toasts.show("{name} is here in every turn.", kind: :success) }
