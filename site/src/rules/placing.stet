@@ -59,8 +59,23 @@ fn obstacles(stage: Stage, id: Id) -> Stage {
 // The nearest free spot is either in line with `wish` or tight against an edge, both across and
 // along. These are all such spots, nearest first.
 pub fn snug_spots(stage: Stage, item: Item, wish: Spot) -> List<Spot> {
+  claim every spot in result { stage.has_room_for(Piece { item, spot }) }
+
+  // If there's room on a riser, one of these is on it.
+  claim every _, riser in stage.pieces {
+    every free: Spot {
+      if riser.carries(Piece { item, spot: free })
+          and stage.has_room_for(Piece { item, spot: free }) {
+        any spot in result { riser.carries(Piece { item, spot }) }
+      }
+    }
+  }
+
   var across: List<Int> = [0, stage.table.width], along: List<Int> = [0, stage.table.depth]
   for _, piece in stage.pieces {
+    invariant across.has(0) and along.has(0)
+    invariant every done, it in stage.pieces { _rest.has(done) or are_edges_of(it, across, along) }
+
     across.extend([piece.left(), piece.right()])
     along.extend([piece.front(), piece.back()])
   }
@@ -68,10 +83,64 @@ pub fn snug_spots(stage: Stage, item: Item, wish: Spot) -> List<Spot> {
   half = item.size.width / 2
   xs = across.flat_map(edge => [edge + half, edge + half - item.size.width]) + [wish.x]
   ys = along.flat_map(edge => [edge, edge - item.size.depth]) + [wish.y]
-  xs
-    .flat_map(x => ys.map(y => Spot { x, y }))
+  spots = crossings(xs, ys)
+  prove every left in across { xs.has(left + half) }
+  prove every front in along { ys.has(front) }
+  prove every _, riser in stage.pieces {
+    every free: Spot {
+      if riser.carries(Piece { item, spot: free })
+          and stage.has_room_for(Piece { item, spot: free }) {
+        any spot in spots {
+          riser.carries(Piece { item, spot }) and stage.has_room_for(Piece { item, spot })
+        }
+      }
+    }
+  } by {
+    if riser.carries(Piece { item, spot: free })
+        and stage.has_room_for(Piece { item, spot: free }) {
+      // A product that's pushed left and forward, as far as the next edge, is still on free room.
+      spot = Spot { x: last_edge(across, free.x - half) + half, y: last_edge(along, free.y) }
+      prove riser.carries(Piece { item, spot }) and stage.has_room_for(Piece { item, spot })
+      prove xs.has(spot.x) and ys.has(spot.y)
+      prove spots.has(spot)
+    }
+  }
+
+  spots
     .filter(spot => stage.has_room_for(Piece { item, spot }))
     .sorted_by(spot => gap_squared(spot, wish))
+}
+
+fn crossings(xs: [Int], ys: [Int]) -> List<Spot> {
+  claim every spot: Spot {
+    if xs.has(spot.x) and ys.has(spot.y) { result.has(spot) }
+  }
+
+  var spots = List<Spot>()
+  for at, x in xs {
+    invariant every spot: Spot {
+      if xs[..at].has(spot.x) and ys.has(spot.y) { spots.has(spot) }
+    }
+
+    spots.append(ys.map(y => Spot { x, y }))
+  }
+
+  spots
+}
+
+spec fn are_edges_of(piece: Piece, across: [Int], along: [Int]) -> Bool {
+  across.has(piece.left())
+    and across.has(piece.right())
+    and along.has(piece.front())
+    and along.has(piece.back())
+}
+
+spec fn last_edge(edges: [Int], limit: Int) -> Int {
+  claim every edge in edges {
+    if edge <= limit { edge <= result <= limit and edges.has(result) }
+  }
+
+  edges.filter(edge => edge <= limit).max() else limit
 }
 
 pub fn gap_squared(a: Spot, b: Spot) -> Int { (a.x - b.x).pow(2) + (a.y - b.y).pow(2) }

@@ -74,6 +74,12 @@ pub fn Plan.settle(edit self) -> List<Id> {
 // disturbed.
 pub fn Plan.refit(edit self, before: Plan) -> List<Id> {
   require @turns.size == before.turns.size
+  claim @is_settled() and identical(self, Plan { ..old self, turns: @turns })
+  claim @turns.size == old @turns.size and every turn, was in old @turns {
+    spots = @turns[turn].spots
+    identical(@turns[turn], Turn { ..was, spots })
+      and are_spots_of(refitted(before.stage(turn), @table, @items), spots)
+  }
 
   for turn in 0..@turns.size {
     @turns[turn].spots = spots_of(refitted(before.stage(turn), @table, @items))
