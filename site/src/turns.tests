@@ -93,3 +93,56 @@ test "a double click on a turn's Remove takes one turn, on a narrow screen too" 
   tab.double_click("Remove turn 1")
   expect tab.texts(css(".turn b")) == ["Mooncakes", "Wild honey", "Pu'er brick"]
 }
+
+// The numbered moves, after any line that's above them. The printout has to say the same.
+fn orders(tab: BrowserTab, turn: Int) -> List<Text> {
+  shown = tab.texts(css(".changeover :is(.lift, li)"))
+  tab.click("Run sheet")
+  tab.set_printing(true)
+  expect tab.texts(css("[aria-label=\"Turn {turn}\"] :is(.lift, li)")) == shown
+  tab.set_printing(false)
+  tab.click(test_tabs.role(:tab, "Table"))
+  shown
+}
+
+test "a mark is cleared before another thing is sent to it" {
+  tab = open_tab("/")
+  tab.click("Turn 3: Wild honey")
+  tab.click("Pick Jasmine tea")
+  enter(tab, "From front", "38")
+  enter(tab, "From left", "19")
+  expect orders(tab, 3) == ["Move Pu'er brick from D to H.", "Move Jasmine tea from G to D."]
+}
+
+test "in a swap, one of the two is lifted first, and is set down last" {
+  tab = open_tab("/")
+  tab.click("Add a turn")
+  tab.click("Feature Wild honey")
+  expect orders(tab, 5) == [
+    "First lift Pu'er brick clear.",
+    "Move Wild honey from C to B on Tall riser.",
+    "Move Pu'er brick from B to C on Low riser.",
+  ]
+  expect moves(tab).size == 2 and tab.texts(css(".turn small"))[4] == "2 moves"
+}
+
+test "a product leaves a riser before that comes off, and is only held if it needs the same spot" {
+  tab = open_tab("/")
+  tab.click("Turn 4: Pu'er brick")
+  tab.press_in("Low riser on the table", "delete")
+  expect orders(tab, 4) == [
+    "First lift Wild honey clear.",
+    "Take Mooncakes off the table.",
+    "Take Low riser off the table.",
+    "Move Wild honey from C to I.",
+    "Move Pu'er brick from H to B on Tall riser.",
+  ]
+  tab.click("Pick Wild honey")
+  enter(tab, "From front", "5")
+  expect orders(tab, 4) == [
+    "Take Mooncakes off the table.",
+    "Move Wild honey from C to I.",
+    "Take Low riser off the table.",
+    "Move Pu'er brick from H to B on Tall riser.",
+  ]
+}
