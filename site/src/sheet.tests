@@ -85,7 +85,7 @@ test "a crew can set every turn of a much edited plan from the printed sheet alo
   })
 
   lists =
-    List.filled_by(plan.turns.size, turn => tab.texts(css("[aria-label=\"Turn {turn + 1}\"] li")))
+    List.filled_by(plan.turns.size, turn => tab.texts(css("[aria-label=\"Turn {turn + 1}\"] :is(.lift, li)")))
   expect not tapes.is_empty()
   follow_sheet(plan, tapes, lists)
 }

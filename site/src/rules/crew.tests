@@ -9,65 +9,169 @@ pub data Tape { letter: Text, surface: Text, from_left: Int, from_front: Int }
 // Where the middle of a thing's bottom front edge is.
 data Place { x: Int, y: Int, z: Int }
 
-type Crew { things: List<Item>, tapes: List<Tape>, table: Map<Text, Place> = Map() }
+type Deed = take_off | ride(riser: Text) | put(to: Text) | move(from: Text, to: Text)
 
-// `lists` has the sentences that lead into each turn.
+// A numbered line. `staying` has the products that it says to leave in place.
+data Line { name: Text, deed: Deed, staying: List<Text> }
+
+// A thing that's held keeps its old place in `table`, but is in nothing's way.
+type Crew {
+  things: List<Item>,
+  tapes: List<Tape>,
+  table: Map<Text, Place> = Map(),
+  held: List<Text> = [],
+  to_do: List<Line> = [],
+}
+
+// `lists` has the sentences that lead into each turn, with any that's above the numbered ones.
 pub fn follow_sheet(plan: Plan, tapes: List<Tape>, lists: [List<Text>]) {
   var crew = Crew { things: plan.items.values(), tapes }
   expect lists.size == plan.turns.size
   for turn, sentences in lists {
+    lifted = names_in(sentences.first()?.strip_prefix("First lift ")?.strip_suffix(" clear."))
+    lines = sentences[min(lifted.size, 1)..].map(sentence => read_line(sentence))
+    crew.to_do = lines
     before = copy crew
-    var told = List<Text>()
-    for sentence in sentences { told.push(crew.obey(sentence, before)) }
+    expect lifted.all(name => lines.count(line => line.name == name) == 1)
+    expect not can_lift_fewer(before, lifted)
+    expect crew.lift(lifted)
+    for line in lines { expect crew.obey(line, before) }
 
     for id, item in plan.items {
       place = crew.table.get(item.name)
       expect place.map(it => (it.x, it.y)) == plan.turns[turn].spots.get(id).map(it => (it.x, it.y))
       if place is some(it) { expect it.z == crew.height_under(item.name) }
       has_moved = place != before.table.get(item.name)
-      expect told.count(name => name == item.name) == if has_moved { 1 } else { 0 }
+      expect lines.count(line => line.name == item.name) == if has_moved { 1 } else { 0 }
     }
   }
 }
 
-// Returns the name of the thing that the sentence is about.
-fn Crew.obey(edit self, sentence: Str, before: Crew) -> Text {
+fn names_in(list: Str?) -> List<Text> {
+  names = (list else return []).replace(" and ", ", ")
+  names.split_text(", ").list().map(name => "{name}")
+}
+
+fn read_line(sentence: Str) -> Line {
   (order, warning) = sentence.cut_text(" Leave ")
-  left_alone = (warning?.strip_suffix(" in place.") else "").replace(" and ", ", ")
-  staying: List<Text> = left_alone.split_text(", ").list().map(name => "{name}")
+  staying = names_in(warning?.strip_suffix(" in place."))
   words = order.strip_suffix(".") else panic("a sentence ends with a period")
 
   if words.strip_prefix("Take ")?.strip_suffix(" off the table") is some(name) {
-    for carried in before.load(name, staying) { _ = @table.swap_remove(carried) }
-    expect before.table.has(name)
-    _ = @table.swap_remove(name)
-    return name
+    return Line { name, deed: :take_off, staying }
   }
 
   if words.cut_text(" rides along on ") is (name, some(riser)) {
-    expect before.is_over(name, riser) and @is_over(name, riser)
-    return name
+    return Line { name, deed: :ride(riser), staying }
   }
 
-  if words.strip_prefix("Put ")?.cut_text(" at ") is some((name, some(destination))) {
-    expect not before.table.has(name)
-    @table[name] = @find(destination)
-    return name
+  if words.strip_prefix("Put ")?.cut_text(" at ") is some((name, some(to))) {
+    return Line { name, deed: :put(to), staying }
   }
 
   (name, route) =
     (words.strip_prefix("Move ") else panic("{sentence} isn't an order")).cut_text(" from ")
-  (from, some(destination)) = (route else "").cut_text(" to ") else panic("{sentence} has no route")
-  expect before.table.get(name) == before.measure_out(from)
-  to = @find(destination)
-  for carried in before.load(name, staying).filter(it => @table.has(it)) {
-    (dx, dy) = (to.x - @table[name].x, to.y - @table[name].y)
-    @table[carried].x += dx
-    @table[carried].y += dy
+  (from, some(to)) = (route else "").cut_text(" to ") else panic("{sentence} has no route")
+  Line { name, deed: :move(from, to), staying }
+}
+
+// Tries every shorter list of things to lift, with the lines in whatever order can be done.
+fn can_lift_fewer(start: Crew, lifted: [Text]) -> Bool {
+  for choice in 0..(1 << lifted.size) - 1 {
+    var crew = copy start, fewer = List<Text>()
+    for at, name in lifted {
+      if ((choice >> at) & 1) == 1 { fewer.push(name) }
+    }
+
+    if not crew.lift(fewer) { continue }
+    for _ in start.to_do {
+      for line in copy crew.to_do { _ = crew.obey(line, start) }
+    }
+
+    if crew.to_do.is_empty() { return true }
   }
 
-  @table[name] = to
-  name
+  false
+}
+
+// It's false if a riser would be lifted with a product on it that has to leave.
+fn Crew.lift(edit self, names: [Text]) -> Bool {
+  lines = @to_do.filter(line => names.has(line.name))
+  riders = @to_do.filter(line => line.deed is :ride(riser) and names.has(riser))
+  @held = (lines + riders).map(line => line.name)
+  lines.all(line => @is_unloaded(line, self))
+}
+
+// It's false, and does nothing, if the line can't be done yet.
+fn Crew.obey(edit self, line: Line, before: Crew) -> Bool {
+  name = line.name
+  if not @is_unloaded(line, before) { return false }
+  match line.deed {
+    :take_off => {
+      expect before.table.has(name)
+      _ = @table.swap_remove(name)
+    }
+    :ride(riser) => {
+      if @is_due(riser) { return false }
+      expect before.is_over(name, riser) and @is_over(name, riser)
+    }
+    :put(destination) => {
+      expect not before.table.has(name)
+      @table[name] = @free_place(name, destination) else return false
+    }
+    :move(from, destination) => {
+      expect before.table.get(name) == before.measure_out(from)
+      to = @free_place(name, destination) else return false
+      for rider in @riders(name) {
+        (dx, dy) = (to.x - @table[name].x, to.y - @table[name].y)
+        @table[rider].x += dx
+        @table[rider].y += dy
+        @held.retain(it => it != rider)
+      }
+
+      @table[name] = to
+    }
+  }
+
+  @held.retain(it => it != name)
+  @to_do.retain(it => it.name != name)
+  true
+}
+
+fn Crew.is_due(self, name: Str) -> Bool { @to_do.any(line => line.name == name) }
+
+fn Crew.riders(self, riser: Str) -> List<Text> {
+  @to_do.filter(line => line.deed == :ride(riser)).map(line => line.name)
+}
+
+// Whatever was on the line's thing has left it, is held, or is meant to ride along.
+fn Crew.is_unloaded(self, line: Line, before: Crew) -> Bool {
+  before.load(line.name, line.staying).all(name => {
+    @riders(line.name).has(name)
+      or @held.has(name)
+      or (before.is_due(name) and not @is_due(name))
+  })
+}
+
+// Where a destination is, if its riser is in place and nothing is in the way.
+fn Crew.free_place(self, name: Str, destination: Str) -> Place? {
+  base = destination.cut_text(" on ").1
+  if base is some(riser) and @is_due(riser) { return none }
+  (to, size) = (@find(destination), @thing(name).size)
+  for other, place in @table {
+    if other == name or other == base or @held.has(other) or @riders(name).has(other) { continue }
+
+    // A riser can be slid under a product that stays at that height.
+    if @thing(name).kind is :riser and place.z == size.height and not @is_due(other) { continue }
+    theirs = @thing(other).size
+    (left, their_left) = (to.x - size.width / 2, place.x - theirs.width / 2)
+    if max(left, their_left) < min(left + size.width, their_left + theirs.width)
+        and max(to.y, place.y) < min(to.y + size.depth, place.y + theirs.depth) {
+      return none
+    }
+  }
+
+  to
 }
 
 // What goes along with a riser that's picked up, unless the crew is told to leave it.

@@ -1,8 +1,11 @@
 import random
 import ./crew { Tape, follow_sheet }
 import ./editing { Edit, apply, much_edited }
+import ./helpers { at, cube, riser }
+import ./items { Item }
 import ./moves { Position, position }
-import ./samples { tea_shop }
+import ./plan { Turn }
+import ./samples { bare_table, tea_shop }
 import ./words { instruction }
 
 fn follow_positions(plan: Plan) {
@@ -53,4 +56,34 @@ test "so it does after long editing, which brings up every kind of sentence" {
   for words in ["Put ", "Move ", "Take ", " on ", " rides along ", " Leave "] {
     expect sentences.any(sentence => sentence.contains(words))
   }
+}
+
+// Three risers and six products change places on a few spots, so that they get in each other's way.
+fn reshuffled(edit rng: random.Rng) -> Plan {
+  var plan = bare_table()
+  for index in 0..9 {
+    item = if index % 3 == 1 {
+      riser(if index == 1 { 50 } else { 80 })
+    } else {
+      cube()
+    }
+
+    _ = plan.add_item(0, Item { ..item, name: "Thing {index}" })
+  }
+
+  for turn in 1..6 {
+    plan.turns.push(Turn { ..plan.turns[turn - 1], id: turn + 1 })
+    for _ in 0..rng.below(20) {
+      (id, spot) = (1 + rng.below(9), at(150 + 50 * rng.below(9), 100 * rng.below(3)))
+      if rng.below(4) == 0 { plan.take_off(turn, id) } else { _ = plan.put(turn, id, spot) }
+    }
+  }
+
+  plan
+}
+
+test "on a crowded table the crew never finds a place taken, and lifts nothing that it needn't" {
+  set_time_limit(240s)
+  var rng = random.new(1)
+  for _ in 0..300 { follow_words(reshuffled(edit rng)) }
 }
