@@ -84,8 +84,10 @@ test "a crew can set every turn of a much edited plan from the printed sheet alo
     from_front: millimeters(row[3]),
   })
 
-  lists =
-    List.filled_by(plan.turns.size, turn => tab.texts(css("[aria-label=\"Turn {turn + 1}\"] :is(.lift, li)")))
+  lists = List.filled_by(
+    plan.turns.size,
+    turn => tab.texts(css("[aria-label=\"Turn {turn + 1}\"] :is(.lift, li)")),
+  )
   expect not tapes.is_empty()
   follow_sheet(plan, tapes, lists)
 }

@@ -147,9 +147,7 @@ fn Crew.riders(self, riser: Str) -> List<Text> {
 // Whatever was on the line's thing has left it, is held, or is meant to ride along.
 fn Crew.is_unloaded(self, line: Line, before: Crew) -> Bool {
   before.load(line.name, line.staying).all(name => {
-    @riders(line.name).has(name)
-      or @held.has(name)
-      or (before.is_due(name) and not @is_due(name))
+    @riders(line.name).has(name) or @held.has(name) or (before.is_due(name) and not @is_due(name))
   })
 }
 

@@ -57,7 +57,8 @@ fn on_either(before: Stage, after: Stage) -> Set<Id> {
   Set.of(before.pieces.keys() + after.pieces.keys())
 }
 
-// Things come off first, from the top down. Then risers are set, and then the products.
+// Unless one is in another's way, things come off first, from the top down. Then risers are set,
+// and then the products.
 fn working_order(move: Move, after: Stage) -> Int {
   piece = after.pieces.get(move.id) else return if move.from?.elevation == 0 { 1 } else { 0 }
   if piece.item.is_riser() { 2 } else { 3 }

@@ -2,18 +2,21 @@
 import ./items { Id }
 import ./marks { Mark, are_all_different, lettered, mark_under, marks_for }
 import ./moves { Move, are_the_changes, moves_between, position }
+import ./ordering { Routine, routine_for }
 import ./placing { is_set_from }
 import ./plan { Plan }
 import ./stage { Stage }
 import ./verdict { Verdict, judge, passes }
 
 // The moves lead from `before`, which is the previous turn's table, or a bare one for the first.
+// The things in `lifted` are picked up before any of them, and held until their own moves come.
 pub data Cue {
   key turn_id: Int,
   featured: Id?,
   before: Stage,
   stage: Stage,
   verdict: Verdict,
+  lifted: List<Id>,
   moves: List<Move>,
 }
 
@@ -43,8 +46,17 @@ pub fn Show.of(plan: Plan) -> Show {
 
     stage = plan.stage(index)
     verdict = judge(stage, turn.featured, plan.camera, plan.phones)
-    moves = moves_between(before, stage)
-    cues.push(Cue { turn_id: turn.id, featured: turn.featured, before, stage, verdict, moves })
+    Routine { lifted, moves } = routine_for(moves_between(before, stage), before, stage)
+    cues.push(Cue {
+      turn_id: turn.id,
+      featured: turn.featured,
+      before,
+      stage,
+      verdict,
+      lifted,
+      moves,
+    })
+
     before = stage
   }
 

@@ -6,7 +6,7 @@ import ./items { Item }
 import ./moves { Position, position }
 import ./plan { Turn }
 import ./samples { bare_table, tea_shop }
-import ./words { instruction }
+import ./words { first_lift, instruction }
 
 fn follow_positions(plan: Plan) {
   var table = Map<Id, Position>()
@@ -33,7 +33,12 @@ fn follow_words(plan: Plan) -> ignorable List<Text> {
     from_front: mark.y,
   })
 
-  lists = show.cues.map(cue => cue.moves.map(move => instruction(move, cue, show.marks)))
+  lists = show.cues.map(cue => {
+    var lines = cue.moves.map(move => instruction(move, cue, show.marks))
+    if first_lift(cue) is some(line) { lines.insert(0, line) }
+    lines
+  })
+
   follow_sheet(plan, tapes, lists)
   lists.flat_map(list => list)
 }
@@ -53,7 +58,7 @@ test "so it does after long editing, which brings up every kind of sentence" {
     sentences.append(follow_words(plan))
   }
 
-  for words in ["Put ", "Move ", "Take ", " on ", " rides along ", " Leave "] {
+  for words in ["Put ", "Move ", "Take ", " on ", " rides along ", " Leave ", "First lift "] {
     expect sentences.any(sentence => sentence.contains(words))
   }
 }

@@ -66,6 +66,12 @@ pub fn status(verdict: Verdict) -> Str {
   }
 }
 
+// The line above a list of moves that no order would make possible without it.
+pub fn first_lift(cue: Cue) -> Text? {
+  if cue.lifted.is_empty() { return none }
+  "First lift {listed(cue.lifted.map(id => cue.before.pieces[id].item.name))} clear."
+}
+
 pub fn instruction(move: Move, cue: Cue, marks: Map<Mark, Text>) -> Text {
   // If a riser slides under a product that stays still, the crew mustn't carry that along.
   riser = cue.before.pieces.get(move.id)

@@ -4,3 +4,4 @@ p { margin: 0 }
 .moves li { margin: 0 0 4px; line-height: 1.35 }
 .moves li::marker { color: var(--muted-foreground); font-weight: 600 }
 header { display: flex; align-items: center; justify-content: space-between }
+.lift { font-weight: 600; overflow-wrap: anywhere }

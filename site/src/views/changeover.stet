@@ -31,6 +31,7 @@ pub view MoveList(cue: Cue) {
   if cue.moves.is_empty() {
     <p class="muted">"Nothing moves."</p>
   } else {
+    if words.first_lift(cue) is some(line) { <p class="lift">{line}</p> }
     <ol class="moves">
       for move in cue.moves { <li>{words.instruction(move, cue, studio.show.marks)}</li> }
     </ol>
