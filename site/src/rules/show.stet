@@ -2,7 +2,7 @@
 import ./items { Id }
 import ./marks { Mark, are_all_different, lettered, mark_under, marks_for }
 import ./moves { Move, are_the_changes, moves_between, position }
-import ./ordering { Routine, routine_for }
+import ./ordering { Routine, can_be_followed, routine_for }
 import ./placing { is_set_from }
 import ./plan { Plan }
 import ./stage { Stage }
@@ -73,6 +73,7 @@ spec fn is_cue_for(plan: Plan, index: Int, cues: [Cue]) -> Bool {
     and cue.verdict.is_right_about(cue.stage, turn.featured, plan.camera, plan.phones)
     and starts_from(cue.before, index, cues)
     and are_the_changes(cue.moves, cue.before, cue.stage)
+    and can_be_followed(cue.lifted, cue.moves, cue.before, cue.stage)
 }
 
 spec fn starts_from(before: Stage, index: Int, cues: [Cue]) -> Bool {
