@@ -1,5 +1,5 @@
 import json
-import test_tabs { css, open_blank_tab, open_tab }
+import test_tabs { BrowserTab, css, open_blank_tab, open_tab }
 import ./helpers { drawn_at, enter, headline, open_plan }
 import ./rules/plan { Plan }
 import ./rules/samples
@@ -100,4 +100,39 @@ test "a plan that was already saved with shared names is kept, and its numbers s
   tab.click("Delete Tea")
   tab.reload()
   expect drawn_at(tab, "Tea 2") == (190, 380)
+}
+
+const bare_table = "A bare table, with this camera and these phones"
+
+fn choose_new(tab: BrowserTab, choice: Str) {
+  tab.click("New")
+  tab.click(choice)
+}
+
+fn choose_file(tab: BrowserTab, body: [u8]) {
+  tab.add_file("plan.json", "application/json", body)
+  tab.type(css("header input[type=file]"), "plan.json")
+}
+
+test "New and Open ask before they replace a plan, unless it's the untouched sample" {
+  tab = open_tab("/")
+  choose_new(tab, bare_table)
+  expect headline(tab) == "Nothing is featured yet" and tab.count(css("dialog")) == 0
+  tab.click("Undo")
+  enter(tab, "Lens", "30")
+  tab.reload()
+  choose_new(tab, bare_table)
+  expect tab.texts(css("dialog h2")) == ["Replace “Mid-Autumn tea sale”?"]
+  expect tab.texts(css("dialog button")) == ["Download and replace", "Replace", "Cancel"]
+  tab.click("Cancel")
+  expect tab.count(css(".item")) == 6 and tab.value("Lens") == "30" and tab.is_disabled("Undo")
+
+  choose_new(tab, bare_table)
+  tab.click("Download and replace")
+  [file] = tab.downloads() else panic("one file was downloaded")
+  kept = json.try_decode<Plan>(file.text()) else panic("it's a plan")
+  expect kept.camera.lens == 30 and kept.items.size == 6
+  expect headline(tab) == "Nothing is featured yet" and tab.count(css(".item")) == 0
+  choose_file(tab, file.body)
+  expect tab.texts(css("dialog h2")) == ["Replace “Untitled stream”?"]
 }
