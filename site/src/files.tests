@@ -1,6 +1,6 @@
 import json
 import test_tabs { BrowserTab, css, open_blank_tab, open_tab }
-import ./helpers { drawn_at, enter, headline, open_plan }
+import ./helpers { drawn_at, enter, headline, open_plan, saved_plan }
 import ./rules/plan { Plan }
 import ./rules/samples
 
@@ -135,4 +135,49 @@ test "New and Open ask before they replace a plan, unless it's the untouched sam
   expect headline(tab) == "Nothing is featured yet" and tab.count(css(".item")) == 0
   choose_file(tab, file.body)
   expect tab.texts(css("dialog h2")) == ["Replace “Untitled stream”?"]
+}
+
+// The sample, with the least of changes to one of its parts.
+fn touched(part: Int) -> Plan {
+  var plan = samples.tea_shop()
+  match part {
+    0 => plan.title = "Double Eleven"
+    1 => plan.table.width += 1
+    2 => plan.camera.tilt += 1
+    3 => plan.phones[3].overlays[0].area.left += 1
+    4 => plan.items[6].color = :plum
+    else => plan.turns[3].spots[1].x += 1
+  }
+
+  plan
+}
+
+test "however a plan is replaced, any work in it is only given up by choice" {
+  set_time_limit(360s)
+  way = each(bare_table, "The sample tea sale", "Open")
+  for part in 0..6 {
+    plan = touched(part)
+    tab = open_plan(plan)
+    for answer in ["Cancel", "Escape", "Replace", "Download and replace"] {
+      if way == "Open" {
+        choose_file(tab, json.encode(samples.bare_table()).bytes)
+      } else {
+        choose_new(tab, way)
+      }
+
+      expect saved_plan(tab) == plan and tab.has_text(css("dialog"), plan.title)
+      if answer == "Escape" { tab.press("escape") } else { tab.click(answer) }
+      expect tab.count(css("dialog")) == 0
+      files = tab.downloads().map(file => json.try_decode<Plan>(file.text()))
+      expect files == if answer == "Download and replace" { [some(plan)] } else { [] }
+      if answer == "Replace" or answer == "Download and replace" {
+        expect saved_plan(tab) != plan
+        tab.click("Undo")
+      }
+
+      expect saved_plan(tab) == plan and tab.is_disabled("Undo")
+    }
+
+    tab.close()
+  }
 }
