@@ -6,7 +6,7 @@ import widgets/toasts
 import widgets/tooltips
 import ./studio
 import ./views/bench { Bench }
-import ./views/files { FileTools }
+import ./views/files { FileTools, ReplaceQuestion }
 import ./views/handsets { Handsets }
 import ./views/sheet { RunSheet }
 
@@ -98,6 +98,7 @@ view Page() {
         }
       </tabs.Panel>
     </main>
+    <ReplaceQuestion/>
     <toasts.ToastList/>
     <tooltips.Tooltips/>
   </div>

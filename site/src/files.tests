@@ -11,6 +11,7 @@ test "a show can be built from a bare table" {
   enter(tab, "Lens", "24")
   tab.click("New")
   tab.click("A bare table, with this camera and these phones")
+  tab.click("Replace")
   expect headline(tab) == "Nothing is featured yet" and tab.value("Lens") == "24"
   expect tab.is_disabled("Add a turn")
   tab.click("Run sheet")
@@ -168,7 +169,9 @@ test "however a plan is replaced, any work in it is only given up by choice" {
       expect saved_plan(tab) == plan and tab.has_text(css("dialog"), plan.title)
       if answer == "Escape" { tab.press("escape") } else { tab.click(answer) }
       expect tab.count(css("dialog")) == 0
-      files = tab.downloads().map(file => json.try_decode<Plan>(file.text()))
+
+      // The browser still lists a download for each earlier part.
+      files = tab.downloads()[part..].map(file => json.try_decode<Plan>(file.text()))
       expect files == if answer == "Download and replace" { [some(plan)] } else { [] }
       if answer == "Replace" or answer == "Download and replace" {
         expect saved_plan(tab) != plan
@@ -180,4 +183,32 @@ test "however a plan is replaced, any work in it is only given up by choice" {
 
     tab.close()
   }
+}
+
+test "a file that's refused asks nothing, and one that's canceled says nothing of its names" {
+  tab = open_plan(touched(0))
+  choose_file(tab, json.encode(muddled()).bytes)
+  tab.click("Cancel")
+  expect tab.count(css(".toast")) == 0
+  choose_file(tab, `{"title": "Shopping"}`.bytes)
+  expect tab.is_visible("That file isn't a plan from this page, so nothing has changed.")
+  expect tab.count(css("dialog")) == 0 and saved_plan(tab) == touched(0)
+}
+
+test "the question is about the plan as it now is, if another tab changes that meanwhile" {
+  tab = open_plan(touched(0))
+  choose_new(tab, bare_table)
+  other = open_tab("/")
+  enter(other, "Lens", "30")
+  tab.click("Download and replace")
+  expect json.try_decode<Plan>(tab.downloads()[0].text())?.camera.lens == 30
+  expect tab.value("Lens") == "30" and tab.count(css(".item")) == 0
+}
+
+test "the question fits a phone, even with a long title" {
+  tab = open_plan(Plan { ..samples.tea_shop(), title: "W".repeat(40) })
+  tab.resize(360, 740)
+  choose_new(tab, bare_table)
+  expect tab.is_focused("Cancel") and not tab.overflows_horizontally(css("dialog"))
+  expect tab.bounding_boxes(css("dialog button")).all(it => 0.0 < it.x < 360.0 - it.width)
 }

@@ -3,6 +3,7 @@ import browser
 import icons { Icon }
 import json
 import uploads
+import widgets/dialog
 import widgets/menus
 import widgets/toasts
 import ../rules/naming
@@ -11,15 +12,20 @@ import ../rules/samples
 import ../rules/words
 import ../studio
 
+type Replacement = bare_table | sample | opened(Plan)
+
+// What's waiting for an answer before it takes the plan's place.
+var proposed: Replacement? = none
+
 pub view FileTools() {
   <menus.Menu class="ghost" aria-label="New">
     view label() {
       <Icon name={icons.file_plus}/><span class="wide-only">"New"</span>
     }
-    <menus.MenuItem on.click={start_over(samples.cleared(studio.plan))}>
+    <menus.MenuItem on.click={propose(:bare_table)}>
       "A bare table, with this camera and these phones"
     </menus.MenuItem>
-    <menus.MenuItem on.click={start_over(samples.tea_shop())}>"The sample tea sale"</menus.MenuItem>
+    <menus.MenuItem on.click={propose(:sample)}>"The sample tea sale"</menus.MenuItem>
   </menus.Menu>
   <uploads.FileButton
     class="ghost"
@@ -35,6 +41,47 @@ pub view FileTools() {
   </button>
 }
 
+pub view ReplaceQuestion() {
+  if @proposed is none { return }
+
+  <dialog.AlertDialog aria-labelledby="replace-question" on.close={@proposed = none}>
+    <h2 id="replace-question">"Replace “{studio.plan.title}”?"</h2>
+    <p>"Undo can bring it back, but only until the page is reloaded."</p>
+    <footer>
+      <button
+        class="primary"
+        on.click={
+          download()
+          accept()
+        }
+      >
+        "Download and replace"
+      </button>
+      <button on.click={accept()}>"Replace"</button>
+      <button autofocus on.click={@proposed = none}>"Cancel"</button>
+    </footer>
+  </dialog.AlertDialog>
+}
+
+// The untouched sample is the only plan that can be had again.
+fn propose(replacement: Replacement) {
+  @proposed = replacement
+  if studio.plan == samples.tea_shop() { accept() }
+}
+
+fn accept() {
+  replacement = @proposed.take() else return
+  match replacement {
+    :bare_table => start_over(samples.cleared(studio.plan))
+    :sample => start_over(samples.tea_shop())
+    :opened(plan) => {
+      mended = naming.with_clear_names(plan)
+      start_over(mended)
+      announce_new_names(plan, mended)
+    }
+  }
+}
+
 fn download() {
   Files.download(File([json.encode(studio.plan)], "{studio.plan.title}.json"))
 }
@@ -44,9 +91,7 @@ action open(file: File) {
 
   text = await Files.read_text(file)
   if json.try_decode<Plan>(text else "") is some(plan) {
-    mended = naming.with_clear_names(plan)
-    start_over(mended)
-    announce_new_names(plan, mended)
+    propose(:opened(plan))
   } else {
     toasts.show("That file isn't a plan from this page, so nothing has changed.", kind: :error)
   }
