@@ -24,3 +24,9 @@ test "nothing can hang off a riser or the table, or stand on a product" {
   expect not stage.has_room_for(Piece { item: cube(), spot: at(100, 250) })
   expect not stage.has_room_for(Piece { item: riser(), spot: at(400, 200) })
 }
+
+test "a riser that's slid under a product lifts it" {
+  stage = stage_of([(riser(80), at(400, 200)), (cube(), at(100, 250))])
+  after = stage.slid(0, at(100, 200)) else panic("there's room")
+  expect after.pieces[1].spot == at(100, 250) and after.elevation(after.pieces[1]) == 80
+}
