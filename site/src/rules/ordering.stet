@@ -17,7 +17,6 @@ pub fn routine_for(moves: [Move], before: Stage, after: Stage) -> Routine {
   ordered = in_order(moves, steps, held)
   lifted = ordered.map(move => move.id).filter(id => held.has(id))
   prove every id: Id { is_listed(id, ordered) == is_listed(id, moves) }
-  prove every id: Id { lifted.has(id) == held.has(id) }
   prove every at, move in ordered {
     can_be_done(move.id, ordered[..at], lifted, ordered, before, after)
   } by {
@@ -148,10 +147,8 @@ fn in_order(moves: [Move], steps: Map<Id, Step>, lifted: Set<Id>) -> List<Move> 
       else panic("enough is lifted that no move waits for itself")
     move = rest.remove(at)
     prove is_ready(steps[move.id], ordered, lifted)
-    spec earlier = ordered
     done.add(move.id)
     ordered.push(move)
-    prove every index in 0..=earlier.size { ordered[..index] == earlier[..index] }
   }
 
   ordered

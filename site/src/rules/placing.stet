@@ -101,7 +101,6 @@ pub fn snug_spots(stage: Stage, item: Item, wish: Spot) -> List<Spot> {
       // A product that's pushed left and forward, as far as the next edge, is still on free room.
       spot = Spot { x: last_edge(across, free.x - half) + half, y: last_edge(along, free.y) }
       prove riser.carries(Piece { item, spot }) and stage.has_room_for(Piece { item, spot })
-      prove xs.has(spot.x) and ys.has(spot.y)
       prove spots.has(spot)
     }
   }
@@ -117,13 +116,7 @@ fn crossings(xs: [Int], ys: [Int]) -> List<Spot> {
   }
 
   var spots = List<Spot>()
-  for at, x in xs {
-    invariant every spot: Spot {
-      if xs[..at].has(spot.x) and ys.has(spot.y) { spots.has(spot) }
-    }
-
-    spots.append(ys.map(y => Spot { x, y }))
-  }
+  for x in xs { spots.append(ys.map(y => Spot { x, y })) }
 
   spots
 }

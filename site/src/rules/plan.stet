@@ -82,6 +82,8 @@ pub fn Plan.refit(edit self, before: Plan) -> List<Id> {
   }
 
   for turn in 0..@turns.size {
+    invariant every done in 0..turn { all_fit(@table, @items, @turns[done].spots) }
+
     @turns[turn].spots = spots_of(refitted(before.stage(turn), @table, @items))
   }
 
