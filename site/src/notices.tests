@@ -1,7 +1,7 @@
 // Some edits reach into turns that aren't showing, so the page has to say what they did there.
 import json
 import random
-import test_tabs { BrowserTab, css, open_tab }
+import test_tabs { BrowserTab, css, open_tab, wait }
 import ./helpers { enter, open_plan, saved_plan }
 import ./rules/editing { much_edited }
 import ./rules/items { Id }
@@ -132,4 +132,35 @@ test "a thing is said to be here in every turn exactly when no later turn has to
   }
 
   expect outcomes.size == 2
+}
+
+const bad_lens = "Lens has to be from 13 to 120 mm."
+
+test "a notice is shown once at a time, and again after it has gone" {
+  tab = open_tab("/")
+  for lens in ["5", "6", "500"] { enter(tab, "Lens", lens) }
+  enter(tab, "Width", "99")
+  expect tab.texts(css(".toast > span")).sorted() == [bad_lens, "Width has to be from 1 to 60 cm."]
+  wait(6s)
+  expect tab.count(css(".toast")) == 0
+  enter(tab, "Lens", "5")
+  expect tab.texts(css(".toast > span")) == [bad_lens]
+}
+
+test "a notice that's dismissed can come straight back" {
+  tab = open_tab("/")
+  enter(tab, "Lens", "5")
+  tab.click("Dismiss")
+  enter(tab, "Lens", "6")
+  expect tab.texts(css(".toast > span")) == [bad_lens]
+}
+
+test "a notice that's held under the pointer isn't repeated" {
+  tab = open_tab("/")
+  enter(tab, "Lens", "5")
+  tab.hover(css(".toast"))
+  wait(20s)
+  expect tab.is_visible(bad_lens)
+  enter(tab, "Lens", "6")
+  expect tab.texts(css(".toast > span")) == [bad_lens]
 }

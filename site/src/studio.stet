@@ -2,7 +2,7 @@
 // that it's saved and can be undone.
 import storage
 import extra/undo
-import widgets/toasts
+import ./notices
 import ./rules/footing
 import ./rules/items { Id }
 import ./rules/naming
@@ -101,7 +101,7 @@ const made_room = "had to move or come off to make room"
 fn announce(ids: [Id], what_happened: Str) {
   if ids.is_empty() { return }
   names = words.listed(ids.map(id => words.name_of(@plan, id)))
-  toasts.show("{names} {what_happened}. Check each turn.", duration: 10s)
+  notices.show("{names} {what_happened}. Check each turn.", duration: 10s)
 }
 
 pub fn step_back() {

@@ -1,7 +1,7 @@
 // Fields that hand over only what's valid, once it has been typed in full.
 import browser
 import unicode
-import widgets/toasts
+import ../notices
 
 // A measure is kept as a whole number of steps, such as millimeters for a length in centimeters.
 pub table Unit | symbol: Str | steps: Int {
@@ -18,7 +18,7 @@ pub view Measure(label: Str, amount: Int, low: Int, high: Int, unit: Unit = :cm,
     if (typed * F64(unit.steps)).round().to_int(low, high) is some(steps) {
       on.set(steps)
     } else {
-      toasts.show(
+      notices.show(
         "{label} has to be from {unit.shown(low)} to {unit.shown(high)} {unit.symbol}.",
         kind: :warning,
       )

@@ -5,7 +5,7 @@ import json
 import uploads
 import widgets/dialog
 import widgets/menus
-import widgets/toasts
+import ../notices
 import ../rules/naming
 import ../rules/plan { Plan }
 import ../rules/samples
@@ -93,7 +93,7 @@ action open(file: File) {
   if json.try_decode<Plan>(text else "") is some(plan) {
     propose(:opened(plan))
   } else {
-    toasts.show("That file isn't a plan from this page, so nothing has changed.", kind: :error)
+    notices.show("That file isn't a plan from this page, so nothing has changed.", kind: :error)
   }
 }
 
@@ -105,7 +105,7 @@ fn announce_new_names(given: Plan, mended: Plan) {
   }
 
   if new_names.is_empty() { return }
-  toasts.show(
+  notices.show(
     "Some names were blank or taken, so there's now {words.listed(new_names)}.",
     kind: :warning,
     duration: 10s,
@@ -114,5 +114,5 @@ fn announce_new_names(given: Plan, mended: Plan) {
 
 fn start_over(next: Plan) {
   studio.start_from(next)
-  toasts.show("“{next.title}” is open. Undo brings back the plan before it.")
+  notices.show("“{next.title}” is open. Undo brings back the plan before it.")
 }

@@ -1,6 +1,6 @@
 // The picked item's measurements, and its place in this turn.
 import icons { Icon }
-import widgets/toasts
+import ../notices
 import ../rules/items { Color, Dimensions, Id, Item, Label }
 import ../rules/naming
 import ../rules/stage { Piece, Spot }
@@ -131,7 +131,7 @@ view Whereabouts(id: Id, piece: Piece) {
 fn rename(id: Id, name: Text) {
   others = studio.plan.items.filter((other, _) => other != id).map((_, item) => item.name)
   if naming.is_taken(name, others + [naming.table_name]) {
-    toasts.show("Something else is already called {name}.", kind: :warning)
+    notices.show("Something else is already called {name}.", kind: :warning)
   } else {
     studio.change(plan => plan.items[id].name = copy name)
   }
@@ -149,7 +149,7 @@ fn put(id: Id, wish: Spot) {
   turn = studio.turn
   studio.change(plan => _ = plan.put(turn, id, wish))
   if not studio.cue.stage.pieces.has(id) {
-    toasts.show("There's no room for it on the table.", kind: :warning)
+    notices.show("There's no room for it on the table.", kind: :warning)
   }
 }
 
@@ -158,9 +158,9 @@ fn keep_here(id: Id, spot: Spot) {
   studio.change_throughout(plan => blocked = plan.put_in_every_turn(id, spot), told_to_move: id)
   name = words.name_of(studio.plan, id)
   unlike = studio.show.turns_unlike(studio.turn, id)
-  if unlike.is_empty() { toasts.show("{name} is here in every turn.", kind: :success) }
+  if unlike.is_empty() { notices.show("{name} is here in every turn.", kind: :success) }
   if not blocked.is_empty() {
-    toasts.show(
+    notices.show(
       "That spot is taken in {numbered(blocked)}, so nothing changed there.",
       kind: :warning,
     )
@@ -168,7 +168,7 @@ fn keep_here(id: Id, spot: Spot) {
 
   uneven = unlike.filter(turn => not blocked.has(turn))
   if not uneven.is_empty() {
-    toasts.show(
+    notices.show(
       "{name} is on this spot but at another height in {numbered(uneven)}, so it still has to be moved.",
       kind: :warning,
     )
@@ -180,5 +180,5 @@ fn numbered(turns: [Int]) -> Text { words.listed(turns.map(turn => "turn {turn +
 fn delete(id: Id) {
   name = words.name_of(studio.plan, id)
   studio.change_throughout(plan => plan.remove_item(id))
-  toasts.show("{name} was deleted from the show. Undo brings it back.")
+  notices.show("{name} was deleted from the show. Undo brings it back.")
 }
