@@ -12,7 +12,7 @@ test "the sheet gives the camera's setup, and each mark's measurements" {
   tab = open_tab("/")
   enter(tab, "From left", "33.5")
   tab.click("Run sheet")
-  expect tab.texts(css(".setup dd")) == ["80 × 55 cm", "36 cm", "40 cm", "20°", "26 mm"]
+  expect tab.texts(css(".setup dd")) == ["80 × 55 cm", "36 cm", "40 cm", "20°", "26 mm", "1 cm"]
   expect tab.texts(css("tbody td")).chunks(5).map(row => row.join(" | ")) == [
     "A | Table | 33.5 | 11 | Jasmine tea",
     "B | Tall riser | 10 | 3 | Mooncakes and Pu'er brick",

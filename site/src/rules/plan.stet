@@ -5,6 +5,7 @@ import ./items { Id, Item }
 import ./phones { Phone }
 import ./placing { fits, is_set_from, place, set_table }
 import ./refitting { refitted }
+import ./safety { Room }
 import ./stage { Spot, Stage, Table }
 
 // An item that has no spot is off the table for this turn.
@@ -17,6 +18,7 @@ pub data Plan is Json {
   phones: List<Phone>,
   items: Map<Id, Item>,
   turns: List<Turn>,
+  room_to_spare: Room = 10,
 } where are_sound(turns, items), "needs turns that have different ids and feature its products"
 
 fn are_sound(turns: [Turn], items: Map<Id, Item>) -> Bool {

@@ -2,6 +2,8 @@
 import ./camera { Camera }
 import ./items { Id, Item }
 import ./phones { Phone }
+import ./placing { gap_squared }
+import ./safety { Outlook, Room }
 import ./stage { Piece, Spot, Stage }
 import ./verdict { judge }
 
@@ -17,6 +19,12 @@ pub fn clear_spots(
     var stage = others
     stage.add(id, Piece { item, spot }) and judge(stage, id, camera, phones) is :clear
   })
+}
+
+pub fn nearest_safe(spots: [Spot], from: Piece, outlook: Outlook, room: Room) -> Spot? {
+  spots
+    .sorted_by(spot => gap_squared(spot, from.spot))
+    .first_where(spot => outlook.suits(Piece { ..from, spot }, room))
 }
 
 // A grid of about 40 spots along the table's longer side, in whole centimeters. That could miss a

@@ -5,17 +5,20 @@ import ./moves { Move, are_the_changes, moves_between, position }
 import ./ordering { Routine, can_be_followed, routine_for }
 import ./placing { is_set_from }
 import ./plan { Plan }
+import ./safety { is_safe }
 import ./stage { Stage }
 import ./verdict { Verdict, judge, passes }
 
 // The moves lead from `before`, which is the previous turn's table, or a bare one for the first.
 // The things in `lifted` are picked up before any of them, and held until their own moves come.
+// A turn is tight if it passes, but without the plan's room to spare.
 pub data Cue {
   key turn_id: Int,
   featured: Id?,
   before: Stage,
   stage: Stage,
   verdict: Verdict,
+  is_tight: Bool,
   lifted: List<Id>,
   moves: List<Move>,
 }
@@ -46,6 +49,8 @@ pub fn Show.of(plan: Plan) -> Show {
 
     stage = plan.stage(index)
     verdict = judge(stage, turn.featured, plan.camera, plan.phones)
+    is_tight = verdict is :clear
+      and not is_safe(stage, turn.featured, plan.camera, plan.phones, plan.room_to_spare)
     Routine { lifted, moves } = routine_for(moves_between(before, stage), before, stage)
     cues.push(Cue {
       turn_id: turn.id,
@@ -53,6 +58,7 @@ pub fn Show.of(plan: Plan) -> Show {
       before,
       stage,
       verdict,
+      is_tight,
       lifted,
       moves,
     })

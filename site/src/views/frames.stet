@@ -1,5 +1,6 @@
 // The verdict on this turn's product, and its frame on each chosen phone.
 import icons { Icon }
+import ../rules/show { Cue }
 import ../rules/verdict { Verdict }
 import ../rules/words
 import ../studio
@@ -31,13 +32,22 @@ pub view Banner() {
     <div>
       <h2>{words.headline(verdict, words.name_of(studio.plan, studio.cue.featured))}</h2>
       <p>{words.reasons(verdict, studio.plan).join(" ")}</p>
+      if studio.cue.is_tight {
+        <b>"It's tight, with less than {words.cm(studio.plan.room_to_spare)} cm to spare."</b>
+      }
     </div>
-    if verdict is :off_table | :covered(_, _) { <Remedy/> }
+    if studio.cue.is_tight or verdict is :off_table | :covered(_, _) { <Remedy/> }
   </div>
 }
 
 pub view Badge(verdict: Verdict) {
   <span class="badge {tone(verdict)}">{words.status(verdict)}</span>
+}
+
+// A whole turn's badge, and a warning beside it if the turn only just passes.
+pub view TurnBadge(cue: Cue) {
+  <Badge verdict={cue.verdict}/>
+  if cue.is_tight { " " <span class="tight badge warning">"Tight"</span> }
 }
 
 table tone(verdict: Verdict) -> Literal {

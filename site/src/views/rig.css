@@ -1,5 +1,6 @@
 .rig { display: flex; flex-wrap: wrap; align-items: center; gap: 12px 20px }
 .settings { display: grid; flex: 3 1 15rem; grid-template-columns: repeat(2, minmax(0, 1fr)); gap: 4px 14px }
+.settings small { align-self: end; color: var(--muted-foreground); font-size: 0.8rem; line-height: 1.25 }
 
 figure { flex: 2 1 9rem; max-width: 15rem; margin: 0 auto }
 figcaption { margin-top: 4px; font-size: 0.8rem; line-height: 1.25 }

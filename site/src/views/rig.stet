@@ -1,4 +1,4 @@
-// The camera's settings, with a view of it from the side, and the size of the table.
+// The camera's settings, with a view of it from the side, the table's size and the room to spare.
 import ../rules/camera { Camera }
 import ../rules/plan { Plan }
 import ../studio
@@ -58,6 +58,14 @@ pub view Rig() {
         high={2400}
         on.set={studio.remeasure(plan => plan.table.depth = value)}
       />
+      <Measure
+        label="Room to spare"
+        amount={studio.plan.room_to_spare}
+        low={0}
+        high={30}
+        on.set={studio.change(plan => plan.room_to_spare = value)}
+      />
+      <small>"How far off its mark the crew may set a product."</small>
     </div>
     <figure>
       <SideView/>

@@ -2,8 +2,9 @@
 import icons { Icon }
 import ../rules/items { Id, Item }
 import ../rules/placing { gap_squared }
+import ../rules/safety { Outlook }
 import ../rules/scouting
-import ../rules/stage { Spot }
+import ../rules/stage { Piece, Spot }
 import ../studio
 
 // These are apart from the plan so that the search isn't run again while the product is dragged.
@@ -17,11 +18,16 @@ live others = if @featured is some((id, _)) {
 
 live camera = studio.plan.camera
 live phones = studio.plan.phones
+live room = studio.plan.room_to_spare
+live outlook = Outlook(@others, @camera, @phones)
 
 live spots: List<Spot> = match @featured {
   some((id, item)) => scouting.clear_spots(@others, id, item, @camera, @phones)
   none => []
 }
+
+live has_safe_spot = @featured is some((_, item))
+  and @spots.any(spot => @outlook.suits(Piece { item, spot }, @room))
 
 pub view ClearSpots(pen: F64) {
   depth = studio.plan.table.depth
@@ -37,12 +43,15 @@ fn go_to_nearest() {
   (id, item) = @featured else return
   from = studio.cue.stage.pieces.get(id)?.spot else studio.plan.middle_for(item)
   nearest = @spots.min_by(spot => gap_squared(spot, from)) else return
+  best = scouting.nearest_safe(@spots, Piece { item, spot: from }, @outlook, @room) else nearest
   turn = studio.turn
-  studio.change(plan => _ = plan.put(turn, id, nearest))
+  studio.change(plan => _ = plan.put(turn, id, best))
   studio.pick(id)
 }
 
 pub view Remedy() {
+  if studio.cue.is_tight and not @has_safe_spot { return }
+
   if @spots.is_empty() {
     <small class="no-spot">"No clear spot was found. Try a riser, or move the camera."</small>
   } else {

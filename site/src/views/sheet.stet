@@ -6,7 +6,7 @@ import ../rules/words
 import ../studio
 import ./changeover { MoveList }
 import ./fields { NameField }
-import ./frames { Badge }
+import ./frames { TurnBadge }
 import ./phone { Handset }
 import ./tabletop { Paper, Tape, Thing }
 import ./tape_list { Tags, TapeList }
@@ -31,6 +31,7 @@ pub view RunSheet() {
       </div>
       <div><dt>"Tilt down"</dt><dd>"{plan.camera.tilt}°"</dd></div>
       <div><dt>"Lens"</dt><dd>"{plan.camera.lens} mm"</dd></div>
+      <div><dt>"Room to spare"</dt><dd>"{words.cm(plan.room_to_spare)} cm"</dd></div>
     </dl>
     <TapeList/>
     <section aria-label="Turns and moves">
@@ -46,7 +47,7 @@ view TurnCard(number: Int, cue: Cue) {
 
   <div class="turn-card" role="group" aria-label="Turn {number}">
     <div class="words">
-      <h3>"{number}. {words.name_of(plan, cue.featured)} " <Badge verdict={cue.verdict}/></h3>
+      <h3>"{number}. {words.name_of(plan, cue.featured)} " <TurnBadge cue={cue}/></h3>
       <p class="muted">{words.reasons(cue.verdict, plan).join(" ")}</p>
       <MoveList cue={cue}/>
     </div>

@@ -5,7 +5,7 @@ import widgets/menus
 import ../rules/items { Id }
 import ../rules/words
 import ../studio
-import ./frames { Badge }
+import ./frames { TurnBadge }
 
 pub view Turns() {
   products = studio.plan.items.filter((_, item) => not item.is_riser())
@@ -47,7 +47,7 @@ view TurnButton(id: Int) {
     <span class="turn-number">{index + 1}</span>
     <b>{name}</b>
     <span class="details">
-      <Badge verdict={cue.verdict}/>
+      <TurnBadge cue={cue}/>
       <small>{cue.moves.size.with_noun("move", "moves")}</small>
     </span>
   </button>
