@@ -53,12 +53,15 @@ test "a bare table keeps the room to spare, as it does the camera" {
   expect headline(tab) == "Nothing is featured yet" and tab.value("Room to spare") == "2"
 }
 
-test "an older plan opens with 1 cm" {
-  older =
-    json.encode(samples.tea_shop()).replace(`,"room_to_spare":10`, "").replace("Jasmine", "Old")
-  expect not older.contains("room")
+test "an older plan opens with 1 cm and no pins" {
+  older = json.encode(samples.tea_shop())
+    .replace(`,"room_to_spare":10`, "")
+    .replace(`,"is_pinned":false`, "")
+    .replace("Jasmine", "Old")
+  expect not older.contains("room") and not older.contains("pinned")
   tab = open_blank_tab()
   tab.store(:local, "plan", older)
   tab.visit("/")
   expect headline(tab) == "Old tea doesn't pass" and tab.value("Room to spare") == "1"
+  expect not tab.is_checked("Pinned") and tab.count(css(".pinned")) == 0
 }

@@ -16,7 +16,7 @@ pub Kind is Json
 pub type Color = jade | crimson | amber | indigo | rose | teal | plum | slate | wood
 pub Color is Json
 
-pub data Item is Json { name: Text, size: Dimensions, color: Color, kind: Kind }
+pub data Item is Json { name: Text, size: Dimensions, color: Color, kind: Kind, is_pinned: Bool = false }
   where has_room(size, kind), "has a label that's larger than its front"
 
 fn has_room(size: Dimensions, kind: Kind) -> Bool {
@@ -25,6 +25,9 @@ fn has_room(size: Dimensions, kind: Kind) -> Bool {
 }
 
 pub fn Item.is_riser(self) -> Bool { @kind is :riser }
+
+// Arranging the show leaves risers and pinned products where they are.
+pub fn Item.is_fixed(self) -> Bool { @is_riser() or @is_pinned }
 
 pub fn Item.label(self) -> Label? {
   if @kind is :product(label) { label } else { none }

@@ -15,6 +15,16 @@ pub view Inspector(id: Id) {
     <div class="heading">
       <NameField label="Name" name={item.name} on.set={rename(id, value)}/>
       <Swatches id={id} chosen={item.color}/>
+      if not item.is_riser() {
+        <label class="pin" data-tip="Arranging the show leaves it where it is">
+          <input
+            type="checkbox"
+            checked={item.is_pinned}
+            on.change={studio.change(plan => plan.items[id].is_pinned = checked)}
+          />
+          "Pinned"
+        </label>
+      }
       <button
         class="ghost icon"
         aria-label="Delete {item.name}"

@@ -15,11 +15,13 @@ pub view Shelf() {
           class="item small tone-{item.color.name}"
           class.off={is_off}
           aria-label="Pick {item.name}"
+          aria-description={if item.is_pinned { "Pinned" } else { none }}
           aria-pressed={studio.picked == id}
           on.click={studio.pick(id)}
         >
           <i></i>
           <span>{item.name}</span>
+          if item.is_pinned { <small class="pinned" title="Pinned"><Icon name={icons.pin}/></small> }
           if is_off { <small>"off"</small> }
         </button>
       }
