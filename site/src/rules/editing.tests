@@ -1,6 +1,6 @@
 // The edits that the page can make to a plan, for tests that need plans of all kinds.
 import random
-import ./helpers { at, cube, riser }
+import ./helpers { any_camera, at, cube, riser }
 import ./items { Dimensions, Id, Item }
 import ./naming { unused_name }
 import ./placing { stepped }
@@ -99,6 +99,27 @@ pub fn much_edited(edit rng: random.Rng) -> Plan {
     }
 
     apply(edit plan, change)
+  }
+
+  plan
+}
+
+// A much edited plan with some pins, any room to spare, and things that are off the centimeters.
+pub fn ready_to_arrange(edit rng: random.Rng) -> Plan {
+  var plan = much_edited(edit rng)
+  resize_table(edit plan, Table {
+    ..plan.table,
+    width: plan.table.width + rng.below(2) * rng.below(20),
+  })
+
+  plan.room_to_spare = rng.below(31)
+  if rng.below(3) == 0 { plan.camera = any_camera(edit rng) }
+  plan.phones[rng.below(4)].is_chosen = rng.below(2) == 0
+  for id in products(plan) { plan.items[id].is_pinned = rng.below(4) == 0 }
+  for turn in 0..plan.turns.size {
+    id = plan.turns[turn].featured else continue
+    near_middle = at(plan.table.width / 2 - 6 + rng.below(13), rng.below(plan.table.depth))
+    if rng.below(2) == 0 { _ = plan.put(turn, id, near_middle) }
   }
 
   plan

@@ -16,8 +16,13 @@ pub Kind is Json
 pub type Color = jade | crimson | amber | indigo | rose | teal | plum | slate | wood
 pub Color is Json
 
-pub data Item is Json { name: Text, size: Dimensions, color: Color, kind: Kind, is_pinned: Bool = false }
-  where has_room(size, kind), "has a label that's larger than its front"
+pub data Item is Json {
+  name: Text,
+  size: Dimensions,
+  color: Color,
+  kind: Kind,
+  is_pinned: Bool = false,
+} where has_room(size, kind), "has a label that's larger than its front"
 
 fn has_room(size: Dimensions, kind: Kind) -> Bool {
   :product(label) = kind else return true

@@ -1,6 +1,6 @@
 // Finds room for things. This only proposes spots, and a Stage decides whether they'll do.
 import ./items { Id, Item }
-import ./stage { Piece, Spot, Stage, Table, can_share }
+import ./stage { Extent, Piece, Spot, Stage, Table, can_share }
 
 // Puts an item as near to `wish` as it can go. It's none if there's no room anywhere.
 pub fn place(stage: Stage, id: Id, item: Item, wish: Spot) -> Stage? {
@@ -109,6 +109,13 @@ pub fn snug_spots(stage: Stage, item: Item, wish: Spot) -> List<Spot> {
     .filter(spot => stage.has_room_for(Piece { item, spot }))
     .sorted_by(spot => gap_squared(spot, wish))
 }
+
+// Every spot at whole centimeters from the table's front left corner.
+pub fn whole_centimeters(table: Table) -> List<Spot> {
+  crossings(tens_up_to(table.width), tens_up_to(table.depth))
+}
+
+fn tens_up_to(limit: Extent) -> List<Int> { List.filled_by(limit / 10 + 1, step => step * 10) }
 
 fn crossings(xs: [Int], ys: [Int]) -> List<Spot> {
   claim every spot: Spot {

@@ -19,7 +19,12 @@ pub fn is_safe(stage: Stage, featured: Id?, camera: Camera, phones: [Phone], roo
 data Screen { phone: Phone, projection: Projection }
 
 // All that could cover a product's label, worked out once so that many spots can be tried.
-pub type Outlook { others: Stage, eye: Point, blocks: List<Block>, screens: List<Screen> }
+pub type Outlook {
+  pub readonly others: Stage,
+  eye: Point,
+  blocks: List<Block>,
+  screens: List<Screen>,
+}
 
 // `others` is the table without the product.
 pub fn Outlook.new(others: Stage, camera: Camera, phones: [Phone]) -> Outlook {

@@ -22,7 +22,13 @@ pub fn bare_table() -> Plan {
 }
 
 pub fn cleared(plan: Plan) -> Plan {
-  Plan { ..bare_table(), table: plan.table, camera: plan.camera, phones: plan.phones, room_to_spare: plan.room_to_spare }
+  Plan {
+    ..bare_table(),
+    table: plan.table,
+    camera: plan.camera,
+    phones: plan.phones,
+    room_to_spare: plan.room_to_spare,
+  }
 }
 
 pub fn product(name: Str, color: Color, width: Int, depth: Int, height: Int) -> Item {

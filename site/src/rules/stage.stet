@@ -79,6 +79,11 @@ pub fn Stage.without(self, id: Id) -> Stage {
   Stage { table: @table, pieces }
 }
 
+// The table with only its risers and pinned products.
+pub fn Stage.fixed_part(self) -> Stage {
+  Stage { table: @table, pieces: @pieces.filter((_, piece) => piece.item.is_fixed()) }
+}
+
 // Slides a piece to a spot, with whatever stands on it. It's none if there's no room there.
 pub fn Stage.slid(self, id: Id, to: Spot) -> Stage? {
   claim (result is not none) == @can_slide(id, to)

@@ -168,7 +168,10 @@ fn keep_here(id: Id, spot: Spot) {
   studio.change_throughout(plan => blocked = plan.put_in_every_turn(id, spot), told_to_move: id)
   name = words.name_of(studio.plan, id)
   unlike = studio.show.turns_unlike(studio.turn, id)
-  if unlike.is_empty() { notices.show("{name} is here in every turn.", kind: :success) }
+  if unlike.is_empty() {
+    notices.show("{name} is here in every turn.", kind: :success)
+  }
+
   if not blocked.is_empty() {
     notices.show(
       "That spot is taken in {numbered(blocked)}, so nothing changed there.",

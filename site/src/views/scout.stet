@@ -26,8 +26,8 @@ live spots: List<Spot> = match @featured {
   none => []
 }
 
-live has_safe_spot = @featured is some((_, item))
-  and @spots.any(spot => @outlook.suits(Piece { item, spot }, @room))
+live has_safe_spot =
+  @featured is some((_, item)) and @spots.any(spot => @outlook.suits(Piece { item, spot }, @room))
 
 pub view ClearSpots(pen: F64) {
   depth = studio.plan.table.depth

@@ -21,7 +21,9 @@ pub view Shelf() {
         >
           <i></i>
           <span>{item.name}</span>
-          if item.is_pinned { <small class="pinned" title="Pinned"><Icon name={icons.pin}/></small> }
+          if item.is_pinned {
+            <small class="pinned" title="Pinned"><Icon name={icons.pin}/></small>
+          }
           if is_off { <small>"off"</small> }
         </button>
       }
