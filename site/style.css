@@ -46,7 +46,7 @@ html { scrollbar-gutter: stable }
 
 .hint { margin: 0; color: var(--muted-foreground); text-align: center }
 
-.workbench { display: grid; grid-template-columns: 14.5rem minmax(0, 1fr) minmax(0, 1.08fr); gap: 12px; align-items: start }
+.workbench { display: grid; grid-template-columns: 16rem minmax(0, 1fr) minmax(0, 1.08fr); gap: 12px; align-items: start }
 .column { display: grid; grid-template-columns: minmax(0, 1fr); gap: 12px }
 
 @media (max-width: 1000px) {

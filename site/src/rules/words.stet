@@ -110,6 +110,35 @@ pub fn tally(show: Show) -> Text {
   "{passing} of {show.cues.size.with_noun("turn", "turns")} {verb}. Look again at {which} {listed(failing)}."
 }
 
+// What has come of arranging the show.
+pub fn outcome(show: Show, plan: Plan) -> Text {
+  passing = show.cues.count(cue => cue.verdict is :clear)
+  verb = if passing == 1 { "passes" } else { "pass" }
+  homeless = plan.items
+    .filter(
+      (id, item) => not item.is_fixed() and show.cues.any(cue => not cue.stage.pieces.has(id))
+    )
+    .map((_, item) => item.name)
+  waits = if homeless.size == 1 { "waits" } else { "wait" }
+  "{passing} of {show.cues.size.with_noun("turn", "turns")} {verb}."
+    + about_turns(show, "is tight", "are tight", cue => cue.is_tight)
+    + about_turns(show, "fails", "fail", cue => cue.verdict is not :clear)
+    + if homeless.is_empty() { "" } else { " {listed(homeless)} {waits} off the table." }
+}
+
+fn about_turns(show: Show, of_one: Str, of_several: Str, is_meant: fn(Cue) -> Bool) -> Text {
+  var numbers = List<Text>()
+  for index, cue in show.cues {
+    if is_meant(cue) { numbers.push("{index + 1}") }
+  }
+
+  match numbers {
+    [] => ""
+    [number] => " Turn {number} {of_one}."
+    else => " Turns {listed(numbers)} {of_several}."
+  }
+}
+
 pub fn cm(millimeters: Int) -> Text { "{F64(millimeters) / 10.0}" }
 
 pub fn listed(names: [Text]) -> Text {

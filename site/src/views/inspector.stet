@@ -15,16 +15,6 @@ pub view Inspector(id: Id) {
     <div class="heading">
       <NameField label="Name" name={item.name} on.set={rename(id, value)}/>
       <Swatches id={id} chosen={item.color}/>
-      if not item.is_riser() {
-        <label class="pin" data-tip="Arranging the show leaves it where it is">
-          <input
-            type="checkbox"
-            checked={item.is_pinned}
-            on.change={studio.change(plan => plan.items[id].is_pinned = checked)}
-          />
-          "Pinned"
-        </label>
-      }
       <button
         class="ghost icon"
         aria-label="Delete {item.name}"
@@ -43,6 +33,21 @@ pub view Inspector(id: Id) {
         <button on.click={put(id, studio.plan.middle_for(item))}>"Put on the table"</button>
       </div>
     }
+    if not item.is_riser() { <Pin id={id} is_pinned={item.is_pinned}/> }
+  </div>
+}
+
+view Pin(id: Id, is_pinned: Bool) {
+  <div class="pin">
+    <label>
+      <input
+        type="checkbox"
+        checked={is_pinned}
+        on.change={studio.change(plan => plan.items[id].is_pinned = checked)}
+      />
+      "Pinned"
+    </label>
+    <small class="muted">"Arranging doesn't move a pinned product."</small>
   </div>
 }
 

@@ -1,5 +1,6 @@
 .turns { padding-inline: 8px }
 header { display: flex; align-items: center; justify-content: space-between; margin-bottom: 6px; padding-left: 6px }
+.arrange { width: 100%; margin-bottom: 8px }
 
 .turns :global(ul) { gap: 2px; min-height: 0; padding: 0 }
 .turns :global(li) { gap: 0; padding: 0; border: 0; border-radius: 10px; background: var(--panel); box-shadow: none }

@@ -2,6 +2,8 @@
 import icons { Icon }
 import extra/sortable { Sortable }
 import widgets/menus
+import ../notices
+import ../rules/arranging
 import ../rules/items { Id }
 import ../rules/words
 import ../studio
@@ -20,6 +22,13 @@ pub view Turns() {
         }
       </menus.Menu>
     </header>
+    <button
+      class="arrange"
+      disabled={not studio.plan.phones.any(phone => phone.is_chosen)}
+      on.click={arrange()}
+    >
+      <Icon name={icons.wand_sparkles}/>"Arrange the show"
+    </button>
     <Sortable
       items={studio.plan.turns}
       id={turn => turn.id}
@@ -51,6 +60,11 @@ view TurnButton(id: Int) {
       <small>{cue.moves.size.with_noun("move", "moves")}</small>
     </span>
   </button>
+}
+
+fn arrange() {
+  studio.change(plan => plan = arranging.arranged(plan))
+  notices.show(words.outcome(studio.show, studio.plan), duration: 15s)
 }
 
 fn add_turn(featured: Id) {
