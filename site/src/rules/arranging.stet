@@ -8,7 +8,7 @@ import ./stage { Piece, Stage }
 pub fn arranged(plan: Plan) -> Plan {
   featured = feature_each(plan, List.filled_by(plan.turns.size, turn => plan.stage(turn)))
   homes = find_homes(plan, featured)
-  var after = plan
+  var after = copy plan
   for turn, stage in featured { after.set_stage(turn, with_the_rest_at_home(stage, homes)) }
 
   after

@@ -22,7 +22,7 @@ pub fn feature_each(plan: Plan, stages: [Stage]) -> List<Stage> {
       }
 
       outlook = Outlook(stage, plan.camera, plan.phones)
-      best = choices.best(item, outlook, plan.room_to_spare) else choices.best(item, outlook, 0)
+      best = choices.safe_or_passing(item, outlook, plan.room_to_spare)
       if best is some(spot) and stage.add(id, Piece { item, spot }) {
         given.push(mark_under(Piece { item, spot }, stage))
       }
@@ -42,6 +42,12 @@ fn spot_on_mark(mark: Mark, item: Item, stage: Stage) -> Spot? {
 
 // `marked` is earliest first, and `grid` is in order of rank.
 data Choices { marked: List<Spot>, grid: [Spot], own: Spot? }
+
+fn Choices.safe_or_passing(self, item: Item, outlook: Outlook, room: Room) -> Spot? {
+  // If no spot passes then none is safe, and the table needn't be searched twice.
+  passing = try @best(item, outlook, 0)
+  @best(item, outlook, room) else passing
+}
 
 fn Choices.best(self, item: Item, outlook: Outlook, room: Room) -> Spot? {
   marked = @marked.first_where(spot => outlook.suits(Piece { item, spot }, room))

@@ -40,6 +40,11 @@ pub fn hides(block: Block, eye: Point, face: Face) -> Bool {
 fn overlapping_slices(block: Block, eye: Point, face: Face) -> Span {
   claim every share: Rational { result.has(share) == slice_overlaps(block, eye, face, share) }
 
+  // Most things are well to one side, and a safe spot takes many of these calls.
+  if block.right <= min(eye.x, face.left) or block.left >= max(eye.x, face.right) {
+    return Span(0, 0)
+  }
+
   Span(0, 1)
     .keeping(passes(eye.y, face.y, block.front))
     .keeping(stays_under(eye.y, face.y, block.back))

@@ -1,6 +1,6 @@
 .inspector { display: grid; gap: 8px; padding-top: 10px; border-top: 1px solid var(--border) }
 .heading { display: flex; flex-wrap: wrap; align-items: end; gap: 8px 12px }
-.heading > :global(label) { flex: 1 1 10rem }
+.heading > :global(label) { flex: 1 1 8rem }
 
 .swatches { display: flex; gap: 5px; padding-bottom: 6px }
 .swatches button { width: 21px; height: 21px; min-height: 0; padding: 0; border-radius: 50%; background: var(--tone) }
