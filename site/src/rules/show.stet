@@ -5,7 +5,7 @@ import ./moves { Move, are_the_changes, moves_between, position }
 import ./ordering { Routine, can_be_followed, routine_for }
 import ./placing { is_set_from }
 import ./plan { Plan }
-import ./safety { is_safe }
+import ./safety { is_safe, stands_safely }
 import ./stage { Stage }
 import ./verdict { Verdict, judge, passes }
 
@@ -77,6 +77,11 @@ spec fn is_cue_for(plan: Plan, index: Int, cues: [Cue]) -> Bool {
     and is_set_from(cue.stage, plan.table, plan.items, turn.spots)
     and (cue.verdict is :clear) == passes(cue.stage, turn.featured, plan.camera, plan.phones)
     and cue.verdict.is_right_about(cue.stage, turn.featured, plan.camera, plan.phones)
+    and cue.is_tight
+      == (cue.verdict is :clear
+        and not stands_safely(
+          cue.stage, turn.featured, plan.camera, plan.phones, plan.room_to_spare,
+        ))
     and starts_from(cue.before, index, cues)
     and are_the_changes(cue.moves, cue.before, cue.stage)
     and can_be_followed(cue.lifted, cue.moves, cue.before, cue.stage)

@@ -55,7 +55,7 @@ pub fn Verdict.blames(self, phone: Int, overlay: Int) -> Bool {
     and troubles.any(it => it.phone == phone and it.overlays.has(overlay))
 }
 
-fn label_of(stage: Stage, id: Id) -> Face? {
+pub fn label_of(stage: Stage, id: Id) -> Face? {
   claim if stage.pieces.get(id) is some(piece) {
     result == stage.label(piece)
   } else {
@@ -133,20 +133,20 @@ pub spec fn passes(stage: Stage, featured: Id?, camera: Camera, phones: [Phone])
 }
 
 // Nothing on the table is between the eye and any point of the label.
-spec fn is_in_sight(label: Face, stage: Stage, eye: Point) -> Bool {
+pub spec fn is_in_sight(label: Face, stage: Stage, eye: Point) -> Bool {
   every _, piece in stage.pieces { not is_hidden_by(stage.block(piece), label, eye) }
 }
 
-spec fn is_hidden_by(block: Block, label: Face, eye: Point) -> Bool {
+pub spec fn is_hidden_by(block: Block, label: Face, eye: Point) -> Bool {
   any point: FinePoint { label.has(point) and is_in_the_way(block, eye, point) }
 }
 
 // If the phone is chosen, every point of the label is on its screen and outside its overlays.
-spec fn is_clear_on(phone: Phone, label: Face, camera: Camera, table_width: Int) -> Bool {
+pub spec fn is_clear_on(phone: Phone, label: Face, camera: Camera, table_width: Int) -> Bool {
   not phone.is_chosen or shows_all_of(label, phone, camera.projection(table_width, phone.shape))
 }
 
-spec fn shows_all_of(label: Face, phone: Phone, projection: Projection) -> Bool {
+pub spec fn shows_all_of(label: Face, phone: Phone, projection: Projection) -> Bool {
   not is_partly_off_screen(projection, label)
     and every overlay in phone.overlays { not is_partly_under(overlay.area, projection, label) }
 }
