@@ -260,11 +260,11 @@ fn unused(ids: [Int]) -> Int {
 
 // The rest of this file is for the claims.
 
-spec fn are_spots_of(stage: Stage, spots: Map<Id, Spot>) -> Bool {
+pub spec fn are_spots_of(stage: Stage, spots: Map<Id, Spot>) -> Bool {
   every id: Id { spots.get(id) == stage.pieces.get(id)?.spot }
 }
 
-spec fn Plan.could_set(self, stage: Stage) -> Bool {
+pub spec fn Plan.could_set(self, stage: Stage) -> Bool {
   stage.table == @table and every id, piece in stage.pieces { @items.get(id) == piece.item }
 }
 

@@ -120,6 +120,8 @@ pub spec fn stands_safely(
   phones: [Phone],
   room: Room,
 ) -> Bool {
+  opaque
+
   passes(stage, featured, camera, phones)
     and featured is some(id)
     and label_of(stage, id) is some(label)
@@ -142,6 +144,8 @@ pub spec fn is_safe_among(
   phones: [Phone],
   room: Room,
 ) -> Bool {
+  opaque
+
   phones.any(phone => phone.is_chosen)
     and others.has_room_for(piece)
     and others.label(piece) is some(label)

@@ -81,7 +81,19 @@ pub fn Stage.without(self, id: Id) -> Stage {
 
 // The table with only its risers and pinned products.
 pub fn Stage.fixed_part(self) -> Stage {
+  claim result.table == @table and have_the_same_fixed_things(result, self)
+  claim every _, piece in result.pieces { piece.item.is_fixed() }
+
   Stage { table: @table, pieces: @pieces.filter((_, piece) => piece.item.is_fixed()) }
+}
+
+pub spec fn have_the_same_fixed_things(a: Stage, b: Stage) -> Bool {
+  (every id, piece in a.pieces {
+    if piece.item.is_fixed() { b.pieces.get(id) == piece }
+  })
+    and every id, piece in b.pieces {
+      if piece.item.is_fixed() { a.pieces.get(id) == piece }
+    }
 }
 
 // Slides a piece to a spot, with whatever stands on it. It's none if there's no room there.
