@@ -2,8 +2,6 @@ import random
 import ./editing { ready_to_arrange }
 import ./helpers { at }
 import ./items { Dimensions }
-import ./moves { position }
-import ./plan { Turn }
 import ./samples { bare_table, product, riser, tea_shop }
 import ./show { Show }
 import ./space { Point }
@@ -11,7 +9,7 @@ import ./stage { Spot, Table }
 
 // The checks here are written from the ticket's words, and share nothing with the search for homes.
 
-fn is_out_of_shot(piece: Piece, plan: Plan) -> Bool {
+fn has_every_corner_aside(piece: Piece, plan: Plan) -> Bool {
   plan.phones.filter(phone => phone.is_chosen).all(phone => {
     var left = 0, right = 0
     for x in [piece.left(), piece.right()] {
@@ -43,7 +41,7 @@ fn could_be_home(spot: Spot, id: Id, plan: Plan, show: Show) -> Bool {
     and show.cues.all(
       cue => cue.stage.pieces.all((other, it) => other == id or gap(piece, it) >= 20)
     )
-    and is_out_of_shot(piece, plan)
+    and has_every_corner_aside(piece, plan)
 }
 
 // Returns where each waiting product waits.

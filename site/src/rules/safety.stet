@@ -164,7 +164,7 @@ spec fn stays_readable(
   }
 }
 
-spec fn is_slip_of(slipped: Face, label: Face, room: Room) -> Bool {
+pub spec fn is_slip_of(slipped: Face, label: Face, room: Room) -> Bool {
   slipped.bottom == label.bottom
     and slipped.top == label.top
     and slipped.right - slipped.left == label.right - label.left
