@@ -101,15 +101,6 @@ fn with_the_rest_at_home(featured: Stage, homes: Map<Id, Piece>) -> Stage {
 
   var stage = featured
   for id, home in homes {
-    invariant stage.table == featured.table and every it: Id {
-      stage.pieces.get(it)
-        == if featured.pieces.has(it) or _rest.has(it) {
-          featured.pieces.get(it)
-        } else {
-          homes.get(it)
-        }
-    }
-
     if featured.pieces.has(id) { continue }
     if not stage.add(id, home) { panic("a home is free in every turn") }
   }
@@ -201,8 +192,6 @@ proof fn homes_spoil_nothing(
 proof fn passing_needs_no_room(stage: Stage, featured: Id?, plan: Plan) {
   claim passes(stage, featured, plan.camera, plan.phones)
     == stands_safely(stage, featured, plan.camera, plan.phones, 0)
-
-  unfold stands_safely(stage, featured, plan.camera, plan.phones, 0)
 }
 
 // `between` is the table without its waiting products.
@@ -224,15 +213,14 @@ proof fn safety_is_kept(
   }
 
   if stands_safely(before, id, plan.camera, plan.phones, room) {
-    prove before.pieces.has(id)
     if before.pieces[id].item.is_fixed() {
       stays_safe(between, before, id, plan, room)
     } else {
       its_own_spot_is_a_safe_choice(before.fixed_part(), before, id, plan, room)
-      prove has_a_safe_choice(id, before, plan, room)
     }
   }
 
+  // So it's safe before the waiting products come back, and they're all out of the picture.
   if stands_safely(between, id, plan.camera, plan.phones, room) {
     stays_safe(after, between, id, plan, room)
   }
@@ -252,8 +240,6 @@ proof fn stays_safe(after: Stage, before: Stage, id: Id, plan: Plan, room: Room)
   require stands_safely(before, id, plan.camera, plan.phones, room)
   claim stands_safely(after, id, plan.camera, plan.phones, room)
 
-  unfold stands_safely(before, id, plan.camera, plan.phones, room)
-  unfold stands_safely(after, id, plan.camera, plan.phones, room)
   heights_depend_on_fixed_things(after, before)
   prove label_of(after, id) == label_of(before, id)
   if label_of(before, id) is some(label) {

@@ -19,9 +19,6 @@ pub fn feature_each(plan: Plan, stages: [Stage]) -> List<Stage> {
   var done = List<Stage>(), given = List<Mark>()
   for turn, before in stages {
     invariant done.size == turn
-    invariant every at, after in done {
-      is_well_featured(after, stages[at], plan.turns[at].featured, plan)
-    }
 
     done.push(feature(plan.turns[turn].featured, before, plan, grid, edit given))
   }

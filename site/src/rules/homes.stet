@@ -130,8 +130,6 @@ pub proof fn a_home_hides_no_label(home: Piece, stage: Stage, label: Face, plan:
 
   if plan.phones.first_where(phone => phone.is_chosen) is some(chosen) {
     spec projection = plan.camera.projection(plan.table.width, chosen.shape)
-    prove projection.sine >= 0 and projection.cosine >= 0
-    prove stage.block(home).bottom >= 0
     prove lies_beside(home, projection) and not is_partly_off_screen(projection, label)
     prove every point: FinePoint, share: Rational {
       if label.has(point) and share.over > 0 {
@@ -186,7 +184,5 @@ proof fn none_of_it_is_on_screen(
     prove left.rightward * point.under <= seen.rightward <= right.rightward * point.under
     prove right.rightward + screen_middle * left.depth < 0
       or left.rightward - screen_middle * left.depth > 0
-    prove (right.rightward + screen_middle * left.depth) * point.under < 0
-      or (left.rightward - screen_middle * left.depth) * point.under > 0
   }
 }

@@ -239,7 +239,6 @@ proof fn sweeping_tries_every_slip(
   claim is_readable_at(y, label, stage, camera, phones, room)
     == is_readable(swept(label, room, y), stage, camera, phones)
 
-  unfold is_readable_at(y, label, stage, camera, phones, room)
   if is_readable_at(y, label, stage, camera, phones, room) {
     prove every point: FinePoint {
       if swept(label, room, y).has(point) { is_seen(point, stage, camera, phones) }
