@@ -4,11 +4,11 @@ import ./homes { a_home_hides_no_label, are_homes, find_homes, is_out_of_shot }
 import ./items { Id }
 import ./moves { position }
 import ./placing { fits, is_set_from }
-import ./plan { Plan, Turn, are_spots_of }
+import ./plan { Plan }
 import ./safety { Room, is_safe_among, is_slip_of, stands_safely }
 import ./space { Face }
 import ./stage { Piece, Stage, have_the_same_fixed_things }
-import ./verdict { is_clear_on, is_hidden_by, label_of, passes }
+import ./verdict { is_hidden_by, label_of, passes }
 
 pub fn arranged(plan: Plan) -> Plan {
   // Nothing changes but spots.

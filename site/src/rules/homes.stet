@@ -6,7 +6,7 @@ import ./plan { Plan }
 import ./screen { is_on_screen, is_partly_off_screen }
 import ./space { Block, Face, FinePoint, Point, on_the_way }
 import ./span { Rational }
-import ./stage { Piece, Spot, Stage }
+import ./stage { Piece, Stage }
 import ./verdict { is_clear_on, is_hidden_by }
 
 // The least gap between a home and anything else.

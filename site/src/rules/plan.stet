@@ -260,7 +260,7 @@ fn unused(ids: [Int]) -> Int {
 
 // The rest of this file is for the claims.
 
-pub spec fn are_spots_of(stage: Stage, spots: Map<Id, Spot>) -> Bool {
+spec fn are_spots_of(stage: Stage, spots: Map<Id, Spot>) -> Bool {
   every id: Id { spots.get(id) == stage.pieces.get(id)?.spot }
 }
 

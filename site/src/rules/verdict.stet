@@ -146,7 +146,7 @@ pub spec fn is_clear_on(phone: Phone, label: Face, camera: Camera, table_width: 
   not phone.is_chosen or shows_all_of(label, phone, camera.projection(table_width, phone.shape))
 }
 
-pub spec fn shows_all_of(label: Face, phone: Phone, projection: Projection) -> Bool {
+spec fn shows_all_of(label: Face, phone: Phone, projection: Projection) -> Bool {
   not is_partly_off_screen(projection, label)
     and every overlay in phone.overlays { not is_partly_under(overlay.area, projection, label) }
 }
