@@ -1,4 +1,5 @@
 import random
+import ./camera { Camera }
 import ./editing { ready_to_arrange }
 import ./helpers { at }
 import ./items { Dimensions }
@@ -174,4 +175,29 @@ test "twelve products all get homes, and share two marks to be featured on" {
   }
 
   expect check_homes(plan).count(home => home is not none) == 12
+}
+
+test "the largest and smallest measurements can be arranged" {
+  set_time_limit(240s)
+  camera = Camera {
+    height: each(50, 1500),
+    distance: each(100, 2500),
+    tilt: each(0, 70),
+    lens: each(13, 120),
+  }
+
+  extent = each(300, 2400)
+  var plan = Plan {
+    ..bare_table(),
+    camera,
+    table: Table { width: extent, depth: extent },
+    room_to_spare: 30,
+  }
+
+  _ = plan.add_item(0, riser("Plinth", 600, 600, 600))
+  _ = plan.add_item(0, product("Crate", :jade, 600, 600, 600))
+  speck =
+    product("Speck", :rose, 100, 100, 100).resized(Dimensions { width: 10, depth: 10, height: 10 })
+  plan.add_turn(plan.add_item(0, speck))
+  expect check_homes(arranged(plan)).size == 2
 }
