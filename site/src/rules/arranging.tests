@@ -1,6 +1,6 @@
 import random
 import ./camera { Camera }
-import ./editing { ready_to_arrange }
+import ./editing { Edit, apply, ready_to_arrange, with_some_skips }
 import ./helpers { at }
 import ./items { Dimensions }
 import ./samples { bare_table, product, riser, tea_shop }
@@ -115,6 +115,29 @@ test "only the spots of unpinned products change, and arranging again changes no
         expect position(after.stage(turn), id) == position(before.stage(turn), id)
       }
     }
+  }
+}
+
+fn layouts(plan: Plan) -> List<Map<Id, Spot>> { plan.turns.map(turn => turn.spots) }
+
+test "arranging, new sizes and keeping a thing in place treat a skipped turn like any other" {
+  set_time_limit(240s)
+  var rng = random.new(4)
+  for _ in 0..50 {
+    var whole = ready_to_arrange(edit rng)
+    var cut = with_some_skips(whole, edit rng)
+    skips = cut.turns.map(turn => turn.is_skipped)
+    (a, b) = (rng.below(8), rng.below(8))
+    changes: List<Edit> = [:keep_here(a, b), :resize(a, b), :resize_table(a, b)]
+    for change in changes {
+      apply(edit whole, change)
+      apply(edit cut, change)
+      expect layouts(cut) == layouts(whole)
+    }
+
+    cut = arranged(cut)
+    expect layouts(cut) == layouts(arranged(whole))
+    expect cut.turns.map(turn => turn.is_skipped) == skips
   }
 }
 

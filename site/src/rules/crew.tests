@@ -23,11 +23,17 @@ type Crew {
   to_do: List<Line> = [],
 }
 
-// `lists` has the sentences that lead into each turn, with any that's above the numbered ones.
+// `lists` has the sentences that lead into each turn, with any that's above the numbered ones. The
+// crew is told nothing for a skipped turn, and leaves the table as it is.
 pub fn follow_sheet(plan: Plan, tapes: List<Tape>, lists: [List<Text>]) {
   var crew = Crew { things: plan.items.values(), tapes }
   expect lists.size == plan.turns.size
   for turn, sentences in lists {
+    if plan.turns[turn].is_skipped {
+      expect sentences.is_empty()
+      continue
+    }
+
     lifted = names_in(sentences.first()?.strip_prefix("First lift ")?.strip_suffix(" clear."))
     lines = sentences[min(lifted.size, 1)..].map(sentence => read_line(sentence))
     crew.to_do = lines

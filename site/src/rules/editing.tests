@@ -23,6 +23,7 @@ pub type Edit =
   | add_turn(item: Few)
   | move_turn(turn: Few, to: Few)
   | remove_turn(turn: Few)
+  | toggle_skip(turn: Few)
 
 // As on the page, only a change of size is followed by making room.
 pub fn apply(edit plan: Plan, change: Edit) {
@@ -54,6 +55,7 @@ pub fn apply(edit plan: Plan, change: Edit) {
     :add_turn(item) => plan.add_turn(products(plan).get(item) else return)
     :move_turn(turn, to) => plan.move_turn(plan.turns[turn % turns].id, to % turns)
     :remove_turn(turn) => if turns > 1 { plan.remove_turn(turn % turns) }
+    :toggle_skip(turn) => plan.set_skipped(turn % turns, not plan.turns[turn % turns].is_skipped)
   }
 }
 
@@ -101,6 +103,11 @@ pub fn much_edited(edit rng: random.Rng) -> Plan {
     apply(edit plan, change)
   }
 
+  plan
+}
+
+pub fn with_some_skips(take plan: Plan, edit rng: random.Rng) -> Plan {
+  for turn in 0..plan.turns.size { plan.set_skipped(turn, rng.below(3) == 0) }
   plan
 }
 

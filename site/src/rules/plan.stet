@@ -8,8 +8,9 @@ import ./refitting { refitted }
 import ./safety { Room }
 import ./stage { Spot, Stage, Table }
 
-// An item that has no spot is off the table for this turn.
-pub data Turn is Json { key id: Int, featured: Id?, spots: Map<Id, Spot> }
+// An item that has no spot is off the table for this turn. A skipped turn is left out of the show,
+// but keeps its number and its spots in case it comes back.
+pub data Turn is Json { key id: Int, featured: Id?, spots: Map<Id, Spot>, is_skipped: Bool = false }
 
 pub data Plan is Json {
   title: Text,
@@ -180,7 +181,11 @@ pub fn Plan.remove_item(edit self, id: Id) {
   claim not @items.has(id) and every turn in @turns { not turn.spots.has(id) }
   claim if (old self).is_settled() { @is_settled() }
 
-  if @turns.all(turn => turn.featured == id) { @turns[0].featured = none }
+  if @turns.all(turn => turn.featured == id) {
+    @turns[0].featured = none
+    @turns[0].is_skipped = false
+  }
+
   @turns.retain(turn => turn.featured != id)
   for turn in 0..@turns.size {
     invariant if (old self).is_settled() {
@@ -206,6 +211,7 @@ pub fn Plan.remove_item(edit self, id: Id) {
 pub fn Plan.add_turn(edit self, featured: Id) -> ignorable Int {
   claim if (old self).is_settled() { @is_settled() }
   claim @turns[@turns.size - 1].id == result and @turns[@turns.size - 1].featured == featured
+  claim not @turns[@turns.size - 1].is_skipped
 
   // Every turn is kept as it was, unless there was just one and it had no product.
   claim if old @turns.size > 1 or (old @turns)[0].featured is not none {
@@ -215,7 +221,7 @@ pub fn Plan.add_turn(edit self, featured: Id) -> ignorable Int {
 
   previous = copy @turns[@turns.size - 1]
   id = unused(@turns.map(turn => turn.id))
-  @turns.push(Turn { ..previous, id, featured })
+  @turns.push(Turn { ..previous, id, featured, is_skipped: false })
 
   // A lone turn with no product was only there to hold the table.
   if @turns.size == 2 and previous.featured is none { _ = @turns.remove(0) }
@@ -250,6 +256,15 @@ pub fn Plan.remove_turn(edit self, turn: Int) {
   _ = @turns.remove(turn)
 }
 
+pub fn Plan.set_skipped(edit self, turn: Int, is_skipped: Bool) {
+  claim @differs_only_in_skips(old self)
+  claim every at, was in old @turns {
+    @turns[at].is_skipped == if at == turn { is_skipped } else { was.is_skipped }
+  }
+
+  @turns[turn].is_skipped = is_skipped
+}
+
 fn unused(ids: [Int]) -> Int {
   claim not ids.has(result)
 
@@ -276,6 +291,14 @@ spec fn Plan.differs_only_in_spots(self, before: Plan, turn: Int) -> Bool {
         @turns[index],
         if index == turn { Turn { ..was, spots: @turns[index].spots } } else { was },
       )
+    }
+}
+
+pub spec fn Plan.differs_only_in_skips(self, before: Plan) -> Bool {
+  identical(self, Plan { ..before, turns: @turns })
+    and @turns.size == before.turns.size
+    and every index, was in before.turns {
+      identical(@turns[index], Turn { ..was, is_skipped: @turns[index].is_skipped })
     }
 }
 

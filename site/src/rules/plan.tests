@@ -51,6 +51,21 @@ test "adding a turn keeps an opening turn that features nothing" {
   expect plan.turns.map(turn => turn.featured) == [none, 2, 3, 4, 2]
 }
 
+test "a turn that's added after a skipped one is laid out from it, and isn't skipped" {
+  var plan = tea_shop(), whole = tea_shop()
+  plan.set_skipped(3, true)
+  plan.add_turn(3)
+  whole.add_turn(3)
+  expect plan.turns[4] == whole.turns[4] and not plan.turns[4].is_skipped
+}
+
+test "a deleted product's skip doesn't pass to the turn that's left to hold the table" {
+  var plan = pair()
+  plan.set_skipped(0, true)
+  plan.remove_item(1)
+  expect plan.turns.map(turn => (turn.featured, turn.is_skipped)) == [(none, false)]
+}
+
 test "settling says what had to move, and leaves a sound plan alone" {
   var plan = pair()
   plan.table.depth = 450

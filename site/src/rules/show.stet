@@ -9,12 +9,15 @@ import ./safety { is_safe, stands_safely }
 import ./stage { Stage }
 import ./verdict { Verdict, judge, passes }
 
-// The moves lead from `before`, which is the previous turn's table, or a bare one for the first.
+// The moves lead from `before`, which is the table of the turn at `follows`: the latest earlier one
+// that isn't skipped. If there's none, it's a bare table. A skipped turn has no moves.
 // The things in `lifted` are picked up before any of them, and held until their own moves come.
 // A turn is tight if it passes, but without the plan's room to spare.
 pub data Cue {
   key turn_id: Int,
   featured: Id?,
+  is_skipped: Bool,
+  follows: Int?,
   before: Stage,
   stage: Stage,
   verdict: Verdict,
@@ -23,6 +26,7 @@ pub data Cue {
   moves: List<Move>,
 }
 
+// Skipped turns have cues and marks too, so that skipping one changes no number and no letter.
 pub data Show { cues: List<Cue>, marks: Map<Mark, Text> }
 
 pub fn Show.of(plan: Plan) -> Show {
@@ -42,19 +46,26 @@ pub fn Show.of(plan: Plan) -> Show {
 
   claim are_all_different(result.marks)
 
-  var cues = List<Cue>(), before = Stage(plan.table)
+  var cues = List<Cue>(), follows: Int? = none, before = Stage(plan.table)
   for index, turn in plan.turns {
-    invariant cues.size == index and starts_from(before, index, cues)
+    invariant cues.size == index and starts_from(before, follows, index, cues)
     invariant every done in 0..index { is_cue_for(plan, done, cues) }
 
     stage = plan.stage(index)
     verdict = judge(stage, turn.featured, plan.camera, plan.phones)
     is_tight = verdict is :clear
       and not is_safe(stage, turn.featured, plan.camera, plan.phones, plan.room_to_spare)
-    Routine { lifted, moves } = routine_for(moves_between(before, stage), before, stage)
+    Routine { lifted, moves } = if turn.is_skipped {
+      Routine { lifted: [], moves: [] }
+    } else {
+      routine_for(moves_between(before, stage), before, stage)
+    }
+
     cues.push(Cue {
       turn_id: turn.id,
       featured: turn.featured,
+      is_skipped: turn.is_skipped,
+      follows,
       before,
       stage,
       verdict,
@@ -63,17 +74,19 @@ pub fn Show.of(plan: Plan) -> Show {
       moves,
     })
 
-    before = stage
+    if not turn.is_skipped { (follows, before) = (index, stage) }
   }
 
   Show { marks: lettered(marks_for(cues.map(cue => cue.stage))), cues }
 }
 
-// A turn is judged on its own spots and its own product, and its moves start from the turn before.
+// A turn is judged on its own spots and its own product, and its moves start from the table
+// that the crew last set.
 spec fn is_cue_for(plan: Plan, index: Int, cues: [Cue]) -> Bool {
   (turn, cue) = (plan.turns[index], cues[index])
   cue.turn_id == turn.id
     and cue.featured == turn.featured
+    and cue.is_skipped == turn.is_skipped
     and is_set_from(cue.stage, plan.table, plan.items, turn.spots)
     and (cue.verdict is :clear) == passes(cue.stage, turn.featured, plan.camera, plan.phones)
     and cue.verdict.is_right_about(cue.stage, turn.featured, plan.camera, plan.phones)
@@ -82,13 +95,22 @@ spec fn is_cue_for(plan: Plan, index: Int, cues: [Cue]) -> Bool {
         and not stands_safely(
           cue.stage, turn.featured, plan.camera, plan.phones, plan.room_to_spare,
         ))
-    and starts_from(cue.before, index, cues)
-    and are_the_changes(cue.moves, cue.before, cue.stage)
-    and can_be_followed(cue.lifted, cue.moves, cue.before, cue.stage)
+    and starts_from(cue.before, cue.follows, index, cues)
+    and if cue.is_skipped {
+      cue.moves.is_empty() and cue.lifted.is_empty()
+    } else {
+      are_the_changes(cue.moves, cue.before, cue.stage)
+        and can_be_followed(cue.lifted, cue.moves, cue.before, cue.stage)
+    }
 }
 
-spec fn starts_from(before: Stage, index: Int, cues: [Cue]) -> Bool {
-  if index == 0 { before.pieces.is_empty() } else { identical(before, cues[index - 1].stage) }
+spec fn starts_from(before: Stage, follows: Int?, index: Int, cues: [Cue]) -> Bool {
+  last = follows
+    else return before.pieces.is_empty() and every at in 0..index { cues[at].is_skipped }
+  0 <= last < index
+    and not cues[last].is_skipped
+    and identical(before, cues[last].stage)
+    and every at in last + 1..index { cues[at].is_skipped }
 }
 
 // The items that stand on a mark in any turn.

@@ -1,6 +1,6 @@
 import random
 import ./crew { Tape, follow_sheet }
-import ./editing { Edit, apply, much_edited }
+import ./editing { Edit, apply, much_edited, with_some_skips }
 import ./helpers { at, cube, riser }
 import ./items { Item }
 import ./moves { Position, position }
@@ -16,6 +16,7 @@ fn follow_positions(plan: Plan) {
       if move.to is some(to) { table[move.id] = to } else { _ = table.swap_remove(move.id) }
     }
 
+    if plan.turns[index].is_skipped { continue }
     for id, _ in plan.items {
       expect table.get(id)?.spot == plan.turns[index].spots.get(id)
       expect table.get(id) == position(cue.stage, id)
@@ -91,4 +92,27 @@ test "on a crowded table the crew never finds a place taken, and lifts nothing t
   set_time_limit(240s)
   var rng = random.new(1)
   for _ in 0..300 { follow_words(reshuffled(edit rng)) }
+}
+
+test "whichever turns are skipped, the crew sets each of the others from the table that it has" {
+  set_time_limit(240s)
+  var rng = random.new(2)
+  for _ in 0..100 {
+    for whole in [much_edited(edit rng), reshuffled(edit rng)] {
+      plan = with_some_skips(whole, edit rng)
+      follow_positions(plan)
+      follow_words(plan)
+    }
+  }
+}
+
+test "skipping changes no turn's layout, number or verdict, and no mark's letter" {
+  var rng = random.new(3)
+  for _ in 0..100 {
+    plan = much_edited(edit rng)
+    (whole, cut) = (Show.of(plan), Show.of(with_some_skips(plan, edit rng)))
+    expect cut.cues.map(it => (it.turn_id, it.stage, it.verdict, it.is_tight))
+      == whole.cues.map(it => (it.turn_id, it.stage, it.verdict, it.is_tight))
+    expect cut.marks.keys() == whole.marks.keys() and cut.marks == whole.marks
+  }
 }
