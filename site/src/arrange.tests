@@ -1,5 +1,5 @@
 import test_tabs { BrowserTab, css, open_tab, wait }
-import ./helpers { drawn_at, enter, open_plan, saved_plan }
+import ./helpers { drawn_at, enter, open_plan, saved_plan, skipping }
 import ./rules/samples
 
 with test_tabs
@@ -112,6 +112,22 @@ test "a pinned product that's off the table isn't said to be waiting" {
   for id in [2, 3, 4] { plan.items[id].is_pinned = true }
   expect arrange(open_plan(plan))
     == ["3 of 4 turns pass. Turn 3 fails. Jasmine tea waits off the table."]
+}
+
+test "the notice counts and names only the turns that aren't skipped" {
+  (lens, skipped, said) = each<(Int, List<Int>, Str)>(
+    (77, [2], "3 of 3 turns pass. Turn 4 is tight."),
+    (120, [1, 3], "0 of 2 turns pass. Turns 2 and 4 fail."),
+    (
+      13,
+      [2, 3, 4],
+      "1 of 1 turn passes. Mooncakes, Wild honey and Pu'er brick wait off the table.",
+    ),
+    (13, [1, 2, 3, 4], "Every turn is skipped."),
+  )
+  var plan = skipping(samples.tea_shop(), skipped)
+  plan.camera.lens = lens
+  expect arrange(open_plan(plan)) == [said]
 }
 
 test "arranging needs a chosen phone" {

@@ -10,6 +10,12 @@ pub fn open_plan(plan: Plan) -> BrowserTab {
   tab
 }
 
+// Turns are given by the numbers that the page shows.
+pub fn skipping(take plan: Plan, numbers: [Int]) -> Plan {
+  for number in numbers { plan.set_skipped(number - 1, true) }
+  plan
+}
+
 pub fn saved_plan(tab: BrowserTab) -> Plan {
   json.try_decode<Plan>(tab.stored(:local, "plan") else "") else panic("a plan is saved")
 }

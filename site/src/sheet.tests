@@ -1,8 +1,8 @@
 import random
 import test_tabs { css, open_tab }
-import ./helpers { enter, open_plan }
+import ./helpers { enter, open_plan, skipping }
 import ./rules/crew { Tape, follow_sheet }
-import ./rules/editing { much_edited }
+import ./rules/editing { much_edited, with_some_skips }
 import ./rules/samples
 import ./rules/stage { Spot }
 
@@ -43,6 +43,31 @@ test "the sheet has every turn's moves, and shows a failing turn on a phone wher
   expect tab.texts(css(".turn-card figcaption")) == ["Classic", "Tall", "Tall", "Tall"]
 }
 
+test "the sheet leaves out a skipped turn's card and its verdict, but not its marks" {
+  tab = open_plan(skipping(samples.tea_shop(), [1, 3]))
+  tab.click("Run sheet")
+  expect tab.texts(css(".tally, .skips"))
+    == ["Every turn passes.", "Skipped: turn 1, Jasmine tea; turn 3, Wild honey."]
+  expect tab.texts(css(".turn-card h3")) == ["2. Mooncakes Passes", "4. Pu'er brick Passes"]
+  expect tab.count(css(`[aria-label="Turn 2"] li`)) == 6
+  expect tab.texts(css(`[aria-label="Turn 4"] li`))
+    == ["Take Mooncakes off the table.", "Move Pu'er brick from D to B on Tall riser."]
+
+  // Only turn 1 uses A, and only turn 3 uses H.
+  expect tab.texts(css(".tags b")) == ["A", "B", "C", "D", "E", "F", "G", "H"]
+}
+
+test "with every turn skipped, the sheet says so and has only the marks" {
+  tab = open_plan(skipping(samples.tea_shop(), [1, 2, 3, 4]))
+  tab.click("Run sheet")
+  expect tab.texts(css(".tally, .skips")) == [
+    "Every turn is skipped.",
+    "Skipped: turn 1, Jasmine tea; turn 2, Mooncakes; turn 3, Wild honey; turn 4, Pu'er brick.",
+  ]
+  expect not tab.is_visible("Turns and moves") and tab.count(css(".turn-card")) == 0
+  expect tab.count(css("tbody tr")) == 8
+}
+
 test "the printout has the sheet and none of the controls" {
   tab = open_tab("/")
   tab.click("Run sheet")
@@ -74,7 +99,8 @@ fn millimeters(centimeters: Str) -> Int {
 test "a crew can set every turn of a much edited plan from the printed sheet alone" {
   set_time_limit(120s)
   var rng = random.new(each(0..5))
-  plan = much_edited(edit rng)
+  whole = much_edited(edit rng)
+  plan = each(whole, with_some_skips(whole, edit rng))
   tab = open_plan(plan)
   tab.click("Run sheet")
   tapes = tab.texts(css("tbody td")).chunks(5).map(row => Tape {

@@ -113,6 +113,8 @@ spec fn starts_from(before: Stage, follows: Int?, index: Int, cues: [Cue]) -> Bo
     and every at in last + 1..index { cues[at].is_skipped }
 }
 
+pub fn Show.is_all_skipped(self) -> Bool { @cues.all(cue => cue.is_skipped) }
+
 // The items that stand on a mark in any turn.
 pub fn Show.users_of(self, mark: Mark) -> List<Id> {
   var users = Set<Id>()

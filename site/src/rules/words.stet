@@ -96,42 +96,64 @@ fn order(move: Move, cue: Cue, marks: Map<Mark, Text>) -> Text {
 }
 
 pub fn tally(show: Show) -> Text {
-  claim (result == "Every turn passes.") == every cue in show.cues { cue.verdict is :clear }
+  spec is_all_skipped = every cue in show.cues { cue.is_skipped }
+  claim (result == "Every turn is skipped.") == is_all_skipped
+  claim (result == "Every turn passes.")
+    == (not is_all_skipped and every cue in show.cues { cue.is_skipped or cue.verdict is :clear })
 
-  var failing = List<Text>()
+  if show.is_all_skipped() { return all_skipped }
+  failing = turn_numbers(show, cue => cue.verdict is not :clear)
+  if failing.is_empty() { return "Every turn passes." }
+  which = if failing.size == 1 { "turn" } else { "turns" }
+  "{score(show)} Look again at {which} {listed(failing)}."
+}
+
+// The line under the tally.
+pub fn skips(show: Show, plan: Plan) -> Text? {
+  var turns = List<Text>()
   for index, cue in show.cues {
-    if cue.verdict is not :clear { failing.push("{index + 1}") }
+    if cue.is_skipped { turns.push("turn {index + 1}, {name_of(plan, cue.featured)}") }
   }
 
-  if failing.is_empty() { return "Every turn passes." }
-  passing = show.cues.size - failing.size
-  verb = if passing == 1 { "passes" } else { "pass" }
-  which = if failing.size == 1 { "turn" } else { "turns" }
-  "{passing} of {show.cues.size.with_noun("turn", "turns")} {verb}. Look again at {which} {listed(failing)}."
+  if turns.is_empty() { none } else { "Skipped: {turns.join("; ")}." }
 }
 
 // What has come of arranging the show.
 pub fn outcome(show: Show, plan: Plan) -> Text {
-  passing = show.cues.count(cue => cue.verdict is :clear)
-  verb = if passing == 1 { "passes" } else { "pass" }
+  if show.is_all_skipped() { return all_skipped }
   homeless = plan.items
     .filter(
-      (id, item) => not item.is_fixed() and show.cues.any(cue => not cue.stage.pieces.has(id))
+      (id, item) => not item.is_fixed() and show.cues.any(cue => not cue.is_skipped and not cue.stage.pieces.has(id))
     )
     .map((_, item) => item.name)
   waits = if homeless.size == 1 { "waits" } else { "wait" }
-  "{passing} of {show.cues.size.with_noun("turn", "turns")} {verb}."
+  score(show)
     + about_turns(show, "is tight", "are tight", cue => cue.is_tight)
     + about_turns(show, "fails", "fail", cue => cue.verdict is not :clear)
     + if homeless.is_empty() { "" } else { " {listed(homeless)} {waits} off the table." }
 }
 
-fn about_turns(show: Show, of_one: Str, of_several: Str, is_meant: fn(Cue) -> Bool) -> Text {
+const all_skipped = "Every turn is skipped."
+
+fn score(show: Show) -> Text {
+  total = show.cues.count(cue => not cue.is_skipped)
+  passing = show.cues.count(cue => not cue.is_skipped and cue.verdict is :clear)
+  verb = if passing == 1 { "passes" } else { "pass" }
+  "{passing} of {total.with_noun("turn", "turns")} {verb}."
+}
+
+// A skipped turn is never among them.
+fn turn_numbers(show: Show, is_meant: fn(Cue) -> Bool) -> List<Text> {
   var numbers = List<Text>()
   for index, cue in show.cues {
-    if is_meant(cue) { numbers.push("{index + 1}") }
+    if not cue.is_skipped and is_meant(cue) { numbers.push("{index + 1}") }
   }
 
+  numbers
+}
+
+fn about_turns(show: Show, of_one: Str, of_several: Str, is_meant: fn(Cue) -> Bool) -> Text {
+  numbers = turn_numbers(show, is_meant)
   match numbers {
     [] => ""
     [number] => " Turn {number} {of_one}."

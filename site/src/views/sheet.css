@@ -5,6 +5,7 @@
 /* It stands for paper, so it's light even on a dark page. */
 .run-sheet { --panel: white; padding: clamp(14px, 4vw, 40px); color: var(--foreground); print-color-adjust: exact }
 .run-sheet .title { font-size: 1.9rem; overflow-wrap: anywhere }
+.skips { overflow-wrap: anywhere }
 .run-sheet :global(p) { margin: 4px 0 8px }
 .run-sheet :global(section) { margin-top: 24px }
 .run-sheet :global(section > h2) { margin-bottom: 8px; padding-bottom: 4px; border-bottom: 2px solid var(--foreground); font-size: 1.2rem; break-after: avoid }

@@ -21,6 +21,7 @@ pub view RunSheet() {
   <article class="run-sheet panel light">
     <h2 class="title">{plan.title}</h2>
     <p class="tally">{words.tally(studio.show)}</p>
+    if words.skips(studio.show, plan) is some(line) { <p class="skips">{line}</p> }
     <dl class="setup">
       <div>
         <dt>"Table"</dt><dd>"{words.cm(plan.table.width)} × {words.cm(plan.table.depth)} cm"</dd>
@@ -34,10 +35,14 @@ pub view RunSheet() {
       <div><dt>"Room to spare"</dt><dd>"{words.cm(plan.room_to_spare)} cm"</dd></div>
     </dl>
     <TapeList/>
-    <section aria-label="Turns and moves">
-      <h2>"Turns and moves"</h2>
-      for index, cue in studio.show.cues { <TurnCard number={index + 1} cue={cue}/> }
-    </section>
+    if not studio.show.is_all_skipped() {
+      <section aria-label="Turns and moves">
+        <h2>"Turns and moves"</h2>
+        for index, cue in studio.show.cues {
+          if not cue.is_skipped { <TurnCard number={index + 1} cue={cue}/> }
+        }
+      </section>
+    }
     if not studio.show.marks.is_empty() { <Tags/> }
   </article>
 }
