@@ -10,9 +10,7 @@ pub view Changeover() {
 
   <section class="changeover panel" aria-label="Moves">
     <header>
-      <h2>
-        if turn == 0 { "To set up turn 1" } else { "From turn {turn} to turn {turn + 1}" }
-      </h2>
+      <h2>{heading(studio.cue, turn + 1)}</h2>
       if studio.plan.turns.size > 1 {
         <RemoveButton
           aria-label="Remove turn {turn + 1}"
@@ -23,12 +21,28 @@ pub view Changeover() {
         </RemoveButton>
       }
     </header>
+    <label>
+      <input
+        type="checkbox"
+        checked={studio.cue.is_skipped}
+        on.change={studio.change(plan => plan.set_skipped(turn, checked))}
+      />
+      "Skip this turn"
+    </label>
     <MoveList cue={studio.cue}/>
   </section>
 }
 
+fn heading(cue: Cue, number: Int) -> Text {
+  if cue.is_skipped { return "Turn {number}" }
+  previous = cue.follows else return "To set up turn {number}"
+  "From turn {previous + 1} to turn {number}"
+}
+
 pub view MoveList(cue: Cue) {
-  if cue.moves.is_empty() {
+  if cue.is_skipped {
+    <p class="muted">"This turn is skipped."</p>
+  } else if cue.moves.is_empty() {
     <p class="muted">"Nothing moves."</p>
   } else {
     if words.first_lift(cue) is some(line) { <p class="lift">{line}</p> }

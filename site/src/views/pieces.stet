@@ -44,7 +44,7 @@ pub view Marks(pen: F64) {
   }
 }
 
-// Where things were in the turn before, if they've moved.
+// Where things were before this turn's moves.
 pub view Ghosts() {
   cue = studio.cue
   depth = cue.stage.table.depth

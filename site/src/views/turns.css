@@ -10,3 +10,4 @@ header { display: flex; align-items: center; justify-content: space-between; mar
 .turn b { overflow: hidden; text-overflow: ellipsis; white-space: nowrap }
 .turn-number { grid-row: span 2; color: var(--muted-foreground); font-size: 1.3rem; font-weight: 700 }
 .details { display: flex; align-items: center; gap: 6px; overflow: hidden; white-space: nowrap }
+.skipped { opacity: 0.6 }

@@ -49,6 +49,7 @@ view TurnButton(id: Int) {
 
   <button
     class="turn plain"
+    class.skipped={cue.is_skipped}
     aria-label="Turn {index + 1}: {name}"
     aria-pressed={index == studio.turn}
     on.click={studio.go_to_turn(id)}
@@ -56,8 +57,12 @@ view TurnButton(id: Int) {
     <span class="turn-number">{index + 1}</span>
     <b>{name}</b>
     <span class="details">
-      <TurnBadge cue={cue}/>
-      <small>{cue.moves.size.with_noun("move", "moves")}</small>
+      if cue.is_skipped {
+        <span class="badge">"Skipped"</span>
+      } else {
+        <TurnBadge cue={cue}/>
+        <small>{cue.moves.size.with_noun("move", "moves")}</small>
+      }
     </span>
   </button>
 }
