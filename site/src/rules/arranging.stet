@@ -4,7 +4,7 @@ import ./homes { a_home_hides_no_label, are_homes, find_homes, is_out_of_shot }
 import ./items { Id }
 import ./moves { position }
 import ./placing { fits, is_set_from }
-import ./plan { Plan }
+import ./plan { Plan, Turn }
 import ./safety { Room, is_safe_among, is_slip_of, stands_safely }
 import ./space { Face }
 import ./stage { Piece, Stage, have_the_same_fixed_things }
@@ -23,13 +23,14 @@ pub fn arranged(plan: Plan) -> Plan {
     }
   }
 
-  // Between turns, no unpinned product moves but the outgoing and incoming ones.
+  // Between turns, no unpinned product moves but the outgoing and incoming ones. That's so of any
+  // two turns, since those between them may be skipped.
   claim every turn in 1..plan.turns.size {
-    every from: Stage, to: Stage {
-      if is_table_of(from, result, turn - 1) and is_table_of(to, result, turn) {
+    every earlier: Int, from: Stage, to: Stage {
+      if earlier < turn and is_table_of(from, result, earlier) and is_table_of(to, result, turn) {
         every id, item in plan.items {
           item.is_fixed()
-            or plan.turns[turn - 1].featured == id
+            or plan.turns[earlier].featured == id
             or plan.turns[turn].featured == id
             or position(from, id) == position(to, id)
         }
@@ -114,7 +115,7 @@ spec fn has_only_new_spots(after: Plan, before: Plan) -> Bool {
   identical(after, Plan { ..before, turns: after.turns })
     and after.turns.size == before.turns.size
     and every at, turn in after.turns {
-      turn.id == before.turns[at].id and turn.featured == before.turns[at].featured
+      identical(turn, Turn { ..before.turns[at], spots: turn.spots })
     }
 }
 

@@ -302,6 +302,19 @@ pub spec fn Plan.differs_only_in_skips(self, before: Plan) -> Bool {
     }
 }
 
+// The sheet is drawn from the plan alone, so ticking the box and unticking it gives the sheet back.
+pub proof fn a_skip_can_be_taken_back(plan: Plan, turn: Int) {
+  require 0 <= turn < plan.turns.size, not plan.turns[turn].is_skipped
+  claim identical(skipped_and_restored(plan, turn), plan)
+}
+
+spec fn skipped_and_restored(plan: Plan, turn: Int) -> Plan {
+  var after = plan
+  after.set_skipped(turn, true)
+  after.set_skipped(turn, false)
+  after
+}
+
 // A table that's been arranged and kept is the one that's set from the plan afterward.
 pub proof fn a_kept_table_comes_back(kept: Stage, plan: Plan, turn: Int, id: Id) {
   require 0 <= turn < plan.turns.size, are_spots_of(kept, plan.turns[turn].spots)

@@ -3,7 +3,7 @@ import ./items { Id }
 import ./marks { Mark, are_all_different, lettered, mark_under, marks_for }
 import ./moves { Move, are_the_changes, moves_between, position }
 import ./ordering { Routine, can_be_followed, routine_for }
-import ./placing { is_set_from }
+import ./placing { is_set_from, set_table }
 import ./plan { Plan }
 import ./safety { is_safe, stands_safely }
 import ./stage { Stage }
@@ -46,10 +46,15 @@ pub fn Show.of(plan: Plan) -> Show {
 
   claim are_all_different(result.marks)
 
+  // These come from the layouts alone, whatever is skipped.
+  claim identical(result.marks, lettered(marks_for(result.cues.map(cue => cue.stage))))
+  claim every index, cue in result.cues { is_from_layout(cue, plan, index) }
+
   var cues = List<Cue>(), follows: Int? = none, before = Stage(plan.table)
   for index, turn in plan.turns {
     invariant cues.size == index and starts_from(before, follows, index, cues)
     invariant every done in 0..index { is_cue_for(plan, done, cues) }
+    invariant every done, cue in cues { is_from_layout(cue, plan, done) }
 
     stage = plan.stage(index)
     verdict = judge(stage, turn.featured, plan.camera, plan.phones)
@@ -111,6 +116,27 @@ spec fn starts_from(before: Stage, follows: Int?, index: Int, cues: [Cue]) -> Bo
     and not cues[last].is_skipped
     and identical(before, cues[last].stage)
     and every at in last + 1..index { cues[at].is_skipped }
+}
+
+spec fn is_from_layout(cue: Cue, plan: Plan, index: Int) -> Bool {
+  turn = plan.turns[index]
+  identical(cue.stage, set_table(plan.table, plan.items, turn.spots))
+    and identical(cue.verdict, judge(cue.stage, turn.featured, plan.camera, plan.phones))
+}
+
+// Skipping turns changes no turn's layout, number or verdict, and no mark's letter.
+pub proof fn skipping_changes_only_moves(before: Plan, after: Plan) {
+  require after.differs_only_in_skips(before)
+  claim if Show.of(before) returns was and Show.of(after) returns now {
+    identical(now.marks, was.marks)
+      and now.cues.size == was.cues.size
+      and every index, cue in now.cues {
+        cue.turn_id == was.cues[index].turn_id
+          and identical(cue.stage, was.cues[index].stage)
+          and identical(cue.verdict, was.cues[index].verdict)
+          and cue.is_tight == was.cues[index].is_tight
+      }
+  }
 }
 
 pub fn Show.is_all_skipped(self) -> Bool { @cues.all(cue => cue.is_skipped) }

@@ -112,7 +112,9 @@ pub fn tally(show: Show) -> Text {
 pub fn skips(show: Show, plan: Plan) -> Text? {
   var turns = List<Text>()
   for index, cue in show.cues {
-    if cue.is_skipped { turns.push("turn {index + 1}, {name_of(plan, cue.featured)}") }
+    if cue.is_skipped {
+      turns.push("turn {index + 1}, {name_of(plan, cue.featured)}")
+    }
   }
 
   if turns.is_empty() { none } else { "Skipped: {turns.join("; ")}." }
@@ -123,7 +125,8 @@ pub fn outcome(show: Show, plan: Plan) -> Text {
   if show.is_all_skipped() { return all_skipped }
   homeless = plan.items
     .filter(
-      (id, item) => not item.is_fixed() and show.cues.any(cue => not cue.is_skipped and not cue.stage.pieces.has(id))
+      (id, item) => not item.is_fixed()
+        and show.cues.any(cue => not cue.is_skipped and not cue.stage.pieces.has(id))
     )
     .map((_, item) => item.name)
   waits = if homeless.size == 1 { "waits" } else { "wait" }
