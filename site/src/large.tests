@@ -1,6 +1,6 @@
 // Thirty products in thirty turns. `stet profile` on this file times each step.
 import test_tabs { css }
-import ./helpers { open_plan }
+import ./helpers { open_plan, skipping }
 import ./rules/camera { Camera }
 import ./rules/phones { Overlay }
 import ./rules/plan { Plan, Turn }
@@ -34,6 +34,18 @@ test "thirty turns are all made safe" {
   tab = open_plan(Plan { ..thirty_turns(), room_to_spare: 30 })
   tab.click("Arrange the show")
   expect tab.texts(css(".toast > span")) == ["30 of 30 turns pass."]
+}
+
+test "of thirty turns, all but the first and the last can be skipped" {
+  set_time_limit(120s)
+  tab = open_plan(skipping(thirty_turns(), List.filled_by(27, at => at + 3)))
+  tab.click("Turn 2: Box 1")
+  tab.click("Skip this turn")
+  tab.click("Arrange the show")
+  expect tab.texts(css(".toast > span")) == ["2 of 2 turns pass."]
+  tab.click("Run sheet")
+  expect tab.count(css(".turn-card")) == 2 and tab.count(css(`[aria-label="Turn 30"] li`)) == 2
+  expect tab.texts(css(".skips"))[0].split(';').list().size == 28
 }
 
 test "the slowest search, where every spot is in frame and fails only at the last overlay" {
