@@ -62,3 +62,47 @@ A place is centimeters from the left, then from the front.
 6. **"No clear spot was found" can be said when there's one.** Give the sample a table 240 cm wide
    and a 100 mm lens. Turn 1 says that, and advises a riser or moving the camera, but Arrange the
    show then makes it pass with neither changed.
+
+## 2027-01-09, second review, at 85e382f
+
+No new bug was found. The code hasn't changed since the review above, so its bug and questions stand.
+
+### What was tried
+
+All of it was on the built page, in Chromium, and looks where the review above didn't.
+
+- 4,200 random edits in 70 sessions, made on the page. After each, the shading, the green dots and the
+  Foldable's picture were sampled, and agreed with a separate ray model, apart from rounding at edges.
+  Nothing overlapped, and no move disturbed another turn, or anything but a riser's own products.
+  Move to a clear spot always gave a pass. Undo retraced each session, and Redo brought it back.
+- Emulated touch, at ten widths from 320 to 1920 pixels. Also two fingers, a finger on a slider during
+  a drag, scrolling from a slider, and reordering turns.
+- Drawing, moving and resizing overlays past the screen's edges, tracing, and deleting every phone.
+- Numbers in Chinese, German and Arabic locales, full-width digits, a name left unfinished in an input
+  method, and downloads with odd titles.
+- Full storage, going Back to the page after another tab has saved, and reloading after a product
+  has been deleted and another added. No work was lost, and no letter changed.
+- Printing on A5 from a phone, and with 120 marks. The screen draws only the marks that are in view,
+  but all of them are printed.
+- Other edits in an arranged show of 100 products. The slowest was widening a product, at 4 s. Its
+  sheet took 4 s to open and 16 s to print.
+
+### For the owner to decide
+
+Each was seen, and starts from the sample. The likeliest to matter come first.
+
+1. **Ctrl+Z just after typing a size looks like Undo, but isn't.** Type 40 in Table width, press Enter
+   and then Ctrl+Z, and click elsewhere. The width is 80 again, but the five things that were pushed
+   aside stay there, and turn 2 is now tight. Only the field's text was undone, and that was then
+   entered as a new size. Two presses of the Undo button mend it. The same keys leave the label
+   shrunk in question 1 above, where a failing product then passes with no notice.
+2. **One arrow key can move a thing half a meter,** though README.md says 1 cm, or 5 with Shift. Click
+   Pu'er brick, and press Right seven times. The last press takes it from 24.5 to 74.5 cm, past both
+   risers. A riser can also pick up a product in this way. Take off Wild honey, and put Jasmine tea
+   at 60, 11. Press Down twelve times on Low riser: it jumps 9 cm to get under the tea, and then
+   carries it, even on the way back. The jump is deliberate, but neither README.md nor the page says so.
+3. **Dragging a product by its star can drag its riser.** In turn 2, drag the star on Mooncakes from
+   two pixels above and to the right of its middle. Mooncakes is what's picked, but Tall riser moves too.
+4. **The question before replacing a plan promises more than Undo gives.** It says "Undo can bring it
+   back, but only until the page is reloaded." Replace a plan, and then press the arrow keys 200 times
+   on a product, which is 2 m of nudging. The old plan is gone. Only README.md gives that limit.
