@@ -1,0 +1,54 @@
+// A label shrinks to fit its box, and comes back when the box has room.
+import test_tabs { BrowserTab, css, open_tab }
+import ./helpers { enter, headline, reasons }
+
+with test_tabs
+
+fn label(tab: BrowserTab) -> Text {
+  "{tab.value("Label width")} by {tab.value("Label height")}, {tab.value("Above base")} up"
+}
+
+test "a covered label still fails after a typo in its box's width is corrected" {
+  tab = open_tab("/")
+  enter(tab, "From left", "48")
+  enter(tab, "From front", "17")
+  for (box, width) in [("1", "1"), ("5", "5"), ("9", "7.2"), ("20", "7.2")] {
+    enter(tab, "Width", box)
+    expect tab.value("Label width") == width
+    if width == "7.2" {
+      expect headline(tab) == "Jasmine tea doesn't pass"
+      expect reasons(tab) == "Its label is under the comments on Classic."
+    }
+  }
+}
+
+test "a label comes back after a reload, and from a file" {
+  tab = open_tab("/")
+  enter(tab, "Height", "1.5")
+  expect label(tab) == "7.2 by 1.5, 0 up"
+  tab.reload()
+  enter(tab, "Height", "8")
+  expect label(tab) == "7.2 by 6, 2 up"
+  tab.click("Download")
+
+  other = open_tab("/", browser: "studio")
+  other.add_file("plan.json", "application/json", tab.downloads()[0].body)
+  other.type(css("header input[type=file]"), "plan.json")
+  enter(other, "Height", "15")
+  expect label(other) == "7.2 by 6, 3 up"
+}
+
+test "entering one of a label's measurements settles all three, until it's undone" {
+  tab = open_tab("/")
+  enter(tab, "Width", "5")
+  enter(tab, "Height", "8")
+  enter(tab, "Label width", "4")
+  enter(tab, "Width", "9")
+  enter(tab, "Height", "15")
+  expect label(tab) == "4 by 6, 2 up"
+
+  for _ in 0..3 { tab.click("Undo") }
+  enter(tab, "Width", "9")
+  enter(tab, "Height", "15")
+  expect label(tab) == "7.2 by 6, 3 up"
+}
