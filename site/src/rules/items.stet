@@ -58,3 +58,23 @@ fn Label.fitted_to(self, size: Dimensions) -> Label {
   height = min(@height, size.height)
   Label { width: min(@width, size.width), height, lift: min(@lift, size.height - height) }
 }
+
+// The rest of this file is for the claims.
+
+// So however many sizes were entered on the way, only the last one counts.
+pub proof fn a_wrong_size_leaves_no_trace(item: Item, wrong: Dimensions, right: Dimensions) {
+  claim item.resized(wrong).resized(right) == item.resized(right)
+  claim item.resized(wrong).resized(item.size) == item
+}
+
+// A label is the one that was last entered, as it was then shown, and gives way only as far as its
+// box needs.
+pub proof fn a_label_is_as_entered(item: Item, typed: Label, size: Dimensions) {
+  require not item.is_riser()
+  claim if has_room(item.size, :product(typed)) { item.relabeled(typed).label() == typed }
+  claim item.relabeled(typed).label() is some(entered)
+    and item.relabeled(typed).resized(size).label() is some(shown)
+    and (shown.width == entered.width or shown.width == size.width < entered.width)
+    and (shown.height == entered.height or shown.height == size.height < entered.height)
+    and (shown.lift == entered.lift or shown.lift == size.height - shown.height < entered.lift)
+}
