@@ -1,6 +1,8 @@
 // A label shrinks to fit its box, and comes back when the box has room.
-import test_tabs { BrowserTab, css, open_tab }
+import json
+import test_tabs { BrowserTab, css, open_blank_tab, open_tab }
 import ./helpers { enter, headline, reasons }
+import ./rules/samples
 
 with test_tabs
 
@@ -51,4 +53,14 @@ test "entering one of a label's measurements settles all three, until it's undon
   enter(tab, "Width", "9")
   enter(tab, "Height", "15")
   expect label(tab) == "7.2 by 6, 3 up"
+}
+
+test "an older plan opens with its labels as they are" {
+  older = json.encode(samples.tea_shop()).replace(`"width":72`, `"width":10`)
+  expect not older.contains("full_label")
+  tab = open_blank_tab()
+  tab.store(:local, "plan", older)
+  tab.visit("/")
+  enter(tab, "Width", "20")
+  expect label(tab) == "1 by 6, 3 up"
 }

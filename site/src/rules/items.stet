@@ -16,17 +16,27 @@ pub Kind is Json
 pub type Color = jade | crimson | amber | indigo | rose | teal | plum | slate | wood
 pub Color is Json
 
+// While a box is too small for the label that it came with or was last given, `full_label` keeps
+// that one, and `kind` has as much of it as fits.
 pub data Item is Json {
   name: Text,
   size: Dimensions,
   color: Color,
   kind: Kind,
   is_pinned: Bool = false,
-} where has_room(size, kind), "has a label that's larger than its front"
+  full_label: Label? = none,
+}
+  where has_room(size, kind) and is_shrunk_from(full_label, size, kind),
+    "has a label that doesn't fit its front"
 
 fn has_room(size: Dimensions, kind: Kind) -> Bool {
   :product(label) = kind else return true
   label.width <= size.width and label.lift + label.height <= size.height
+}
+
+fn is_shrunk_from(full_label: Label?, size: Dimensions, kind: Kind) -> Bool {
+  full = full_label else return true
+  kind is :product(label) and label != full and label == full.fitted_to(size)
 }
 
 pub fn Item.is_riser(self) -> Bool { @kind is :riser }
@@ -38,17 +48,20 @@ pub fn Item.label(self) -> Label? {
   if @kind is :product(label) { label } else { none }
 }
 
-// The label shrinks or slides down if it has to.
+// The label shrinks or slides down if it has to, and comes back when there's room.
 pub fn Item.resized(self, size: Dimensions) -> Item {
   claim result.size == size and result.is_riser() == @is_riser()
 
-  label = @label() else return Item { ..self, size }
-  Item { ..self, size, kind: :product(label.fitted_to(size)) }
+  shown = @label() else return Item { ..self, size }
+  full = @full_label else shown
+  label = full.fitted_to(size)
+  Item { ..self, size, kind: :product(label), full_label: if label == full { none } else { full } }
 }
 
-// Gives a product the nearest label to this one that fits on it.
+// Gives a product the nearest label to this one that fits on it. It won't grow beyond that.
 pub fn Item.relabeled(self, label: Label) -> Item {
-  if @is_riser() { self } else { Item { ..self, kind: :product(label.fitted_to(@size)) } }
+  if @is_riser() { return self }
+  Item { ..self, kind: :product(label.fitted_to(@size)), full_label: none }
 }
 
 fn Label.fitted_to(self, size: Dimensions) -> Label {

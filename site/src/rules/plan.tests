@@ -83,6 +83,7 @@ test "a plan reads back, and one that makes no sense is refused" {
     (`"id":2`, `"id":1`),
     (`"lens":26`, `"lens":0`),
     (`"lift":30`, `"lift":300`),
+    (`"is_pinned":false`, `"full_label":{"width":600,"height":10,"lift":0}`),
   ] {
     expect text.contains(good) and json.try_decode<Plan>(text.replace(good, bad)) is none
   }
