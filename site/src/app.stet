@@ -6,6 +6,7 @@ import widgets/toasts
 import widgets/tooltips
 import ./studio
 import ./views/bench { Bench }
+import ./views/fields
 import ./views/files { FileTools, ReplaceQuestion }
 import ./views/handsets { Handsets }
 import ./views/sheet { RunSheet }
@@ -41,10 +42,18 @@ view Page() {
     @screen = next
   }
 
-  <div
-    class="app"
-    on.keydown={if @listener.press(event, commands) is some(command) { run(command) }}
-  >
+  // These keys are taken from the fields too. The browser's own undo would bring back text from
+  // before the last Enter, or in another field, and that would then be entered as a new edit.
+  fn press(event: KeyEvent) {
+    command = @listener.press(KeyEvent { ..event, in_text_field: false }, commands) else return
+    if not fields.is_half_typed() {
+      run(command)
+    } else if command is :undo {
+      fields.take_back_typing()
+    }
+  }
+
+  <div class="app" on.keydown={press(event)}>
     <header class="top-bar">
       <hgroup>
         <h1>"Products Clear of the Comments"</h1><p>"A tabletop planner for live shopping"</p>

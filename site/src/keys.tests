@@ -1,7 +1,8 @@
 // The keys for Undo and Redo, while a field has the focus. These need Chromium, which has an undo
 // of its own for text.
 import test_tabs { BrowserTab, css, open_tab, role }
-import ./helpers { enter, saved_plan }
+import ./helpers { enter, open_plan, saved_plan }
+import ./rules/plan { Plan }
 import ./rules/samples
 
 with test_tabs
@@ -128,6 +129,28 @@ test "an entry is finished however its number was spelled, and text that isn't o
   tab.press("ctrl+z")
   tab.press_in("Table width", "ctrl+z")
   expect saved_plan(tab) == samples.tea_shop() and tab.value("Table width") == "80"
+}
+
+test "typing that's taken back leaves no complaint, and doesn't spoil the next entry" {
+  tab = open_in_chromium()
+  enter(tab, "Lens", "30")
+  enter(tab, "Lens", "wide")
+  expect tab.has_text(css("body"), "This isn't valid.")
+  tab.press("ctrl+z")
+  expect not tab.has_text(css("body"), "This isn't valid.")
+  tab.press("ctrl+z")
+  enter(tab, "Lens", "30")
+  expect saved_plan(tab).camera.lens == 30
+}
+
+test "a title that's too long to type comes back whole" {
+  plan = Plan { ..samples.tea_shop(), title: "W".repeat(50) }
+  tab = open_plan(plan)
+  tab.click("Run sheet")
+  tab.type("Title", "Oolong")
+  tab.press("ctrl+z")
+  click_elsewhere(tab)
+  expect tab.value("Title") == plan.title and tab.is_disabled("Undo")
 }
 
 test "the keys work on a slider and a checkbox too" {

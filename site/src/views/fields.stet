@@ -13,8 +13,20 @@ pub table Unit | symbol: Str | steps: Int {
 
 fn Unit.shown(self, amount: Int) -> F64 { F64(amount) / F64(@steps) }
 
+// Whether the field that has the focus has been typed in since it last handed anything over.
+var is_typing = false
+
+// This hears `beforeinput`, which Enter sends too. A field with an `on.input` round it would lose
+// its entry to a press on the table.
+fn note_typing(handle: EventHandle) {
+  if browser.event_of(handle)?.as<InputEvent>()?.input_type != "insertLineBreak" {
+    @is_typing = true
+  }
+}
+
 pub view Measure(label: Str, amount: Int, low: Int, high: Int, unit: Unit = :cm, on.set: Int) {
   fn enter(typed: F64) {
+    @is_typing = false
     if (typed * F64(unit.steps)).round().to_int(low, high) is some(steps) {
       on.set(steps)
     } else {
@@ -25,13 +37,18 @@ pub view Measure(label: Str, amount: Int, low: Int, high: Int, unit: Unit = :cm,
     }
   }
 
-  <label class="measure">
+  <label
+    class="measure"
+    on.beforeinput={note_typing(event.handle)}
+    on.focusout={@is_typing = false}
+  >
     <span>{label}</span>
     <span class="input">
       <input
         inputmode="decimal"
         aria-label={label}
         value={unit.shown(amount)}
+        data-entered="{unit.shown(amount)}"
         on.change={enter(value)}
       />
       <span class="muted">{unit.symbol}</span>
@@ -76,17 +93,44 @@ pub view Slider(
 
 // A name that's left blank goes back to what it was.
 pub view NameField(label: Str, name: Text, on.set: Text) {
-  <label class="name-field">
+  <label
+    class="name-field"
+    on.beforeinput={note_typing(event.handle)}
+    on.focusout={@is_typing = false}
+  >
     <span>{label}</span>
     <input
       maxlength="40"
       value={name}
+      data-entered={name}
       on.change={
+        @is_typing = false
         typed = unicode.trim(value)
         if not typed.is_empty() { on.set(typed) }
       }
     />
   </label>
+}
+
+// Typing that has been rubbed out again doesn't count.
+pub fn is_half_typed() -> Bool {
+  @is_typing and focused_field() is some((field, entered)) and field.value != entered
+}
+
+// The old text is typed back in, since the browser and Stet only see an edit end that way. It's
+// then set too, in case it's from a file and longer than the field lets anyone type.
+pub fn take_back_typing() {
+  (field, entered) = focused_field() else return
+  field.select()
+  _ = document.exec_command(:insert_text, entered)
+  field.value = entered
+  @is_typing = false
+}
+
+// A field's `data-entered` is the text of what the plan has.
+fn focused_field() -> (HTMLInputElement, Text)? {
+  field = try document.active_element?.as<HTMLInputElement>()
+  (field, try field.get_attribute("data-entered"))
 }
 
 // A mouse's press takes the focus from a field, which then hands over what was typed. A finger's
