@@ -64,3 +64,28 @@ test "an older plan opens with its labels as they are" {
   enter(tab, "Width", "20")
   expect label(tab) == "1 by 6, 3 up"
 }
+
+test "entering the number that's already shown settles the label too" {
+  tab = open_tab("/")
+  _ = tab.bounding_box("Undo")  // This needs Chromium, which sees no change in such an entry.
+  enter(tab, "Width", "5")
+  field = each("Label width", "Label height", "Above base")
+  tab.type(field, tab.value(field))
+  tab.press(each("enter", "tab"))
+  enter(tab, "Width", "9")
+  expect label(tab) == "5 by 6, 3 up"
+}
+
+test "a visit to a label's field settles nothing, and nor does typing that's undone" {
+  tab = open_tab("/")
+  _ = tab.bounding_box("Undo")
+  enter(tab, "Width", "5")
+  enter(tab, "Lens", "30")
+  tab.focus("Label width")
+  for key in each("tab", "x enter", "4 ctrl+z", "4 ctrl+z enter", "4 backspace ctrl+z").words() {
+    tab.press(key)
+  }
+
+  enter(tab, "Width", "9")
+  expect label(tab) == "7.2 by 6, 3 up"
+}
