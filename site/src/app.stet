@@ -46,11 +46,10 @@ view Page() {
   // before the last Enter, or in another field, and that would then be entered as a new edit.
   fn press(event: KeyEvent) {
     command = @listener.press(KeyEvent { ..event, in_text_field: false }, commands) else return
-    if not fields.is_half_typed() {
-      run(command)
-    } else if command is :undo {
-      fields.take_back_typing()
-    }
+    is_half_typed = fields.is_half_typed()
+    if is_half_typed and command is :redo { return }
+    fields.take_back_typing()
+    if not is_half_typed { run(command) }
   }
 
   <div class="app" on.keydown={press(event)}>

@@ -37,6 +37,12 @@ pub view Measure(label: Str, amount: Int, low: Int, high: Int, unit: Unit = :cm,
     }
   }
 
+  // The browser reports no change if the same number is typed again, but that still settles a
+  // label.
+  fn enter_again(text: Str) {
+    if @is_typing and text == "{unit.shown(amount)}" { enter(unit.shown(amount)) }
+  }
+
   <label
     class="measure"
     on.beforeinput={note_typing(event.handle)}
@@ -50,6 +56,8 @@ pub view Measure(label: Str, amount: Int, low: Int, high: Int, unit: Unit = :cm,
         value={unit.shown(amount)}
         data-entered="{unit.shown(amount)}"
         on.change={enter(value)}
+        on.keydown.enter={enter_again(value)}
+        on.blur={enter_again(value)}
       />
       <span class="muted">{unit.symbol}</span>
     </span>
@@ -120,10 +128,12 @@ pub fn is_half_typed() -> Bool {
 // The old text is typed back in, since the browser and Stet only see an edit end that way. It's
 // then set too, in case it's from a file and longer than the field lets anyone type.
 pub fn take_back_typing() {
-  (field, entered) = focused_field() else return
-  field.select()
-  _ = document.exec_command(:insert_text, entered)
-  field.value = entered
+  if is_half_typed() and focused_field() is some((field, entered)) {
+    field.select()
+    _ = document.exec_command(:insert_text, entered)
+    field.value = entered
+  }
+
   @is_typing = false
 }
 
