@@ -1,13 +1,15 @@
-// Changes of size in shows of a hundred products and a hundred turns.
+// Changes of size in shows of a hundred products and a hundred turns. test/sizes_are_quick.sh
+// plays these on the built page, and times them.
 import codec
 import json
+import random
 import sha256
 import test_tabs { css }
 import ./helpers { enter, open_plan, saved_plan }
 import ./rules/arranging
-import ./rules/plan { Plan }
+import ./rules/plan { Plan, Turn }
 import ./rules/samples
-import ./rules/stage { Spot, Table }
+import ./rules/stage { Piece, Spot, Stage, Table }
 
 with test_tabs
 
@@ -37,4 +39,61 @@ test "a narrower table makes room in a hundred arranged turns" {
   turns = json.encode(saved_plan(tab).turns)
   expect codec.hex(sha256.sha256(turns))
     == "782b5ec7b6f3866b1c7d3ec69b3da4238c43ea042a664cf4f6be2c54a3d76ebb"
+}
+
+// Risers and products of many sizes, which stand somewhere else in every turn. About half of the
+// products are small enough to crowd onto the large riser.
+fn scattered_show() -> Plan {
+  var rng = random.new(1), plan = long_table()
+  plan.items[101] = samples.riser("Large riser", 600, 600, 80)
+  for id in 102..=106 {
+    plan.items[id] = samples.riser("Riser {id}", 150 + rng.below(150), 180, 80)
+  }
+
+  for id in 1..=100 {
+    most = if id % 2 == 0 { 30 } else { 130 }
+    (width, depth) = (20 + rng.below(most), 20 + rng.below(most))
+    plan.items[id] = samples.product("Product {id}", :jade, width, depth, 60 + rng.below(200))
+  }
+
+  plan.turns = List.filled_by(100, at => Turn { id: at + 1, featured: at + 1, spots: Map() })
+  for turn in 0..100 { plan.set_stage(turn, scattered(plan, edit rng)) }
+  plan
+}
+
+fn scattered(plan: Plan, edit rng: random.Rng) -> Stage {
+  var stage = Stage(plan.table)
+  for id, item in plan.items {
+    while not stage.pieces.has(id) {
+      spot = if id % 2 == 0 and not item.is_riser() {
+        riser = stage.pieces[101]
+        Spot { x: riser.left() + rng.below(600), y: riser.front() + rng.below(600) }
+      } else {
+        Spot { x: rng.below(2400), y: rng.below(1200) }
+      }
+
+      _ = stage.add(id, Piece { item, spot })
+    }
+  }
+
+  stage
+}
+
+test "every kind of size can be changed in a hundred turns that are all different" {
+  set_time_limit(360s)
+  plan = scattered_show()
+  changes = [
+    ("Product 1", "Table width", "100"),
+    ("Product 1", "Table width", "30"),
+    ("Product 1", "Table depth", "60"),
+    ("Product 2", "Width", "60"),
+    ("Large riser", "Depth", "15"),
+  ]
+  for (item, field, size) in changes {
+    tab = open_plan(plan)
+    tab.click("Pick {item}")
+    enter(tab, field, size)
+    expect tab.texts(css(".toast > span")).any(notice => notice.contains("to make room"))
+    tab.close()
+  }
 }
