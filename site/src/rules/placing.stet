@@ -1,6 +1,7 @@
 // Finds room for things. This only proposes spots, and a Stage decides whether they'll do.
 import ./items { Id, Item }
-import ./stage { Extent, Piece, Spot, Stage, Table, can_share }
+import ./nearest { nearest_spot, snug_lines }
+import ./stage { Extent, Piece, Spot, Stage, Table, can_share, gap_squared }
 
 // Puts an item as near to `wish` as it can go. It's none if there's no room anywhere.
 pub fn place(stage: Stage, id: Id, item: Item, wish: Spot) -> Stage? {
@@ -8,7 +9,11 @@ pub fn place(stage: Stage, id: Id, item: Item, wish: Spot) -> Stage? {
   claim if result is some(after) { is_only_change(stage, after, id, item) }
 
   if put(stage, id, item, wish) is some(after) { return after }
-  for spot in snug_spots(obstacles(stage, id), item, wish) {
+  rest = obstacles(stage, id)
+  if put(stage, id, item, try nearest_spot(rest, item, wish, :any)) is some(after) { return after }
+
+  // The riser would fit there, but its load would run into a product that it went under.
+  for spot in snug_spots(rest, item, wish) {
     if put(stage, id, item, spot) is some(after) { return after }
   }
 
@@ -56,56 +61,10 @@ fn obstacles(stage: Stage, id: Id) -> Stage {
   rest
 }
 
-// The nearest free spot is either in line with `wish` or tight against an edge, both across and
-// along. These are all such spots, nearest first.
-pub fn snug_spots(stage: Stage, item: Item, wish: Spot) -> List<Spot> {
-  claim every spot in result { stage.has_room_for(Piece { item, spot }) }
-
-  // If there's room on a riser, one of these is on it.
-  claim every _, riser in stage.pieces {
-    every free: Spot {
-      if riser.carries(Piece { item, spot: free })
-          and stage.has_room_for(Piece { item, spot: free }) {
-        any spot in result { riser.carries(Piece { item, spot }) }
-      }
-    }
-  }
-
-  var across: List<Int> = [0, stage.table.width], along: List<Int> = [0, stage.table.depth]
-  for _, piece in stage.pieces {
-    invariant across.has(0) and along.has(0)
-    invariant every done, it in stage.pieces { _rest.has(done) or are_edges_of(it, across, along) }
-
-    across.extend([piece.left(), piece.right()])
-    along.extend([piece.front(), piece.back()])
-  }
-
-  half = item.size.width / 2
-  xs = across.flat_map(edge => [edge + half, edge + half - item.size.width]) + [wish.x]
-  ys = along.flat_map(edge => [edge, edge - item.size.depth]) + [wish.y]
-  spots = crossings(xs, ys)
-  prove every left in across { xs.has(left + half) }
-  prove every front in along { ys.has(front) }
-  prove every _, riser in stage.pieces {
-    every free: Spot {
-      if riser.carries(Piece { item, spot: free })
-          and stage.has_room_for(Piece { item, spot: free }) {
-        any spot in spots {
-          riser.carries(Piece { item, spot }) and stage.has_room_for(Piece { item, spot })
-        }
-      }
-    }
-  } by {
-    if riser.carries(Piece { item, spot: free })
-        and stage.has_room_for(Piece { item, spot: free }) {
-      // A product that's pushed left and forward, as far as the next edge, is still on free room.
-      spot = Spot { x: last_edge(across, free.x - half) + half, y: last_edge(along, free.y) }
-      prove riser.carries(Piece { item, spot }) and stage.has_room_for(Piece { item, spot })
-      prove spots.has(spot)
-    }
-  }
-
-  spots
+// Every snug spot that's free, nearest first. It's too slow to do for each thing in each turn.
+fn snug_spots(stage: Stage, item: Item, wish: Spot) -> List<Spot> {
+  (xs, ys) = snug_lines(stage, item, wish)
+  crossings(xs, ys)
     .filter(spot => stage.has_room_for(Piece { item, spot }))
     .sorted_by(spot => gap_squared(spot, wish))
 }
@@ -145,23 +104,6 @@ fn crossings(xs: [Int], ys: [Int]) -> List<Spot> {
 
   spots
 }
-
-spec fn are_edges_of(piece: Piece, across: [Int], along: [Int]) -> Bool {
-  across.has(piece.left())
-    and across.has(piece.right())
-    and along.has(piece.front())
-    and along.has(piece.back())
-}
-
-spec fn last_edge(edges: [Int], limit: Int) -> Int {
-  claim every edge in edges {
-    if edge <= limit { edge <= result <= limit and edges.has(result) }
-  }
-
-  edges.filter(edge => edge <= limit).max() else limit
-}
-
-pub fn gap_squared(a: Spot, b: Spot) -> Int { (a.x - b.x).pow(2) + (a.y - b.y).pow(2) }
 
 // Sets a table. Whatever no longer fits at its spot, as after something has been measured again,
 // goes to the nearest one that's free, or stays off if there's none.

@@ -1,6 +1,7 @@
 // Sets a table again after a change of size, keeping products on their risers.
 import ./items { Id, Item }
-import ./placing { place, snug_spots }
+import ./nearest { nearest_spot }
+import ./placing { place }
 import ./stage { Piece, Spot, Stage, Table, can_share }
 
 pub fn refitted(before: Stage, table: Table, items: Map<Id, Item>) -> Stage {
@@ -141,10 +142,7 @@ fn move_riser(edit stage: Stage, id: Id, wishes: Map<Id, Wish>) {
   }
 
   from = wishes[id].piece
-  riser = snug_spots(rest, from.item, from.spot)
-      .map(spot => Piece { ..from, spot })
-      .first_where(it => rest.pieces.all((_, other) => it.is_apart_from(other)))
-    else return
+  riser = Piece { ..from, spot: nearest_spot(rest, from.item, from.spot, :bare) else return }
   if not rest.add(id, riser) { panic("the spot is bare") }
   for other, wish in wishes {
     invariant is_orderly(rest, wishes)
@@ -178,9 +176,7 @@ fn keep_on_risers(edit stage: Stage, wishes: Map<Id, Wish>) {
     base = wish.riser else continue
     riser = stage.pieces.get(base) else continue
     home = wish.piece.shifted(wishes[base].piece.spot, riser.spot)
-    spot = snug_spots(stage, home.item, home.spot)
-        .first_where(it => riser.carries(Piece { ..home, spot: it }))
-      else continue
+    spot = nearest_spot(stage, home.item, home.spot, :on(riser)) else continue
     _ = stage.add(id, Piece { ..home, spot })
   }
 }

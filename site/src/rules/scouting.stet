@@ -2,9 +2,8 @@
 import ./camera { Camera }
 import ./items { Id, Item }
 import ./phones { Phone }
-import ./placing { gap_squared }
 import ./safety { Outlook, Room }
-import ./stage { Piece, Spot, Stage }
+import ./stage { Piece, Spot, Stage, gap_squared }
 import ./verdict { judge }
 
 // `others` is the table without the product.

@@ -11,6 +11,10 @@ pub type Coordinate = Int where -10_000 <= it <= 10_000
 // Where the middle of an item's front edge is. Tape there can be seen while the item is in place.
 pub data Spot is Json { x: Coordinate, y: Coordinate }
 
+pub fn gap_squared(a: Spot, b: Spot) -> Int {
+  (a.x - b.x) * (a.x - b.x) + (a.y - b.y) * (a.y - b.y)
+}
+
 pub data Piece { item: Item, spot: Spot }
 
 pub fn Piece.left(self) -> Int { @spot.x - @item.size.width / 2 }

@@ -1,10 +1,9 @@
 // The spots where the featured product would pass, and a button that takes it to the nearest.
 import icons { Icon }
 import ../rules/items { Id, Item }
-import ../rules/placing { gap_squared }
 import ../rules/safety { Outlook }
 import ../rules/scouting
-import ../rules/stage { Piece, Spot }
+import ../rules/stage { Piece, Spot, gap_squared }
 import ../studio
 
 // These are apart from the plan so that the search isn't run again while the product is dragged.
