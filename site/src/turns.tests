@@ -1,5 +1,6 @@
 import test_tabs { BrowserTab, css, open_tab }
-import ./helpers { drag, drawn_at, enter, headline }
+import ./helpers { drag, drawn_at, enter, headline, open_plan }
+import ./rules/samples
 
 with test_tabs
 
@@ -144,5 +145,56 @@ test "a product leaves a riser before that comes off, and is only held if it nee
     "Move Wild honey from C to I.",
     "Take Low riser off the table.",
     "Move Pu'er brick from H to B on Tall riser.",
+  ]
+}
+
+fn put(tab: BrowserTab, name: Str, from_left: Str, from_front: Str) {
+  tab.click("Pick {name}")
+  enter(tab, "From front", from_front)
+  enter(tab, "From left", from_left)
+}
+
+test "a product is held while another riser takes the place of its own" {
+  tab = open_tab("/")
+  tab.click("Pick Low riser")
+  enter(tab, "Height", "12")
+  tab.click("Turn 2: Mooncakes")
+  tab.press_in("Wild honey on the table", "delete")
+  put(tab, "Low riser", "60", "35")
+  tab.press_in("Tall riser on the table", "delete")
+  put(tab, "Low riser", "40", "35")
+  expect drawn_at(tab, "Mooncakes") == (400, 380)
+  expect orders(tab, 2) == [
+    "Take Wild honey off the table.",
+    "Take Tall riser off the table. Hold Mooncakes in place until Low riser is under it.",
+    "Move Low riser from F to E.",
+    "Move Jasmine tea from A to G.",
+  ]
+  tab.click("Turn 3: Wild honey")
+  expect orders(tab, 3)[0]
+    == "Move Low riser from E to F. Hold Mooncakes in place until Tall riser is under it."
+}
+
+test "a product is only left in place while its riser slides beneath it" {
+  tab = open_tab("/")
+  tab.click("Turn 2: Mooncakes")
+  put(tab, "Tall riser", "38", "35")
+  put(tab, "Mooncakes", "40", "38")
+  expect orders(tab, 2)[0] == "Move Tall riser from E to I. Leave Mooncakes in place."
+}
+
+test "when two risers trade places under their products, each product is held" {
+  var plan = samples.tea_shop()
+  (tall, low) = (5, 6)
+  plan.items[low].size.height = 120
+  (plan.turns[1].spots[tall], plan.turns[1].spots[low]) =
+    (plan.turns[0].spots[low], plan.turns[0].spots[tall])
+  tab = open_plan(plan)
+  tab.click("Turn 2: Mooncakes")
+  expect orders(tab, 2) == [
+    "First lift Low riser clear. Hold Wild honey in place until Tall riser is under it.",
+    "Move Tall riser from E to F. Hold Mooncakes in place until Low riser is under it.",
+    "Move Low riser from F to E.",
+    "Move Jasmine tea from A to G.",
   ]
 }
