@@ -11,15 +11,21 @@ data Place { x: Int, y: Int, z: Int }
 
 type Deed = take_off | ride(riser: Text) | put(to: Text) | move(from: Text, to: Text)
 
-// A numbered line. `staying` has the products that it says to leave in place.
-data Line { name: Text, deed: Deed, staying: List<Text> }
+// A product that's to be held in place until a riser is under it.
+data Hold { name: Text, until: Text }
 
-// A thing that's held keeps its old place in `table`, but is in nothing's way.
+// A numbered line. `staying` has the products that it says to leave in place.
+data Line { name: Text, deed: Deed, staying: List<Text>, holds: List<Hold> }
+
+// A thing that's held keeps its old place in `table`, but is in nothing's way. One that's steadied
+// is held in its place. `told` has every product that this turn's list says to leave or to hold.
 type Crew {
   things: List<Item>,
   tapes: List<Tape>,
   table: Map<Text, Place> = Map(),
   held: List<Text> = [],
+  steadied: List<Hold> = [],
+  told: List<Text> = [],
   to_do: List<Line> = [],
 }
 
@@ -34,14 +40,27 @@ pub fn follow_sheet(plan: Plan, tapes: List<Tape>, lists: [List<Text>]) {
       continue
     }
 
-    lifted = names_in(sentences.first()?.strip_prefix("First lift ")?.strip_suffix(" clear."))
+    (opening, first_holds) = split_holds(sentences.first() else "")
+    lifted = names_in(opening.strip_prefix("First lift ")?.strip_suffix(" clear."))
     lines = sentences[min(lifted.size, 1)..].map(sentence => read_line(sentence))
+    holds = if lifted.is_empty() { [] } else { first_holds }
     crew.to_do = lines
+    crew.told = lines.flat_map(line => line.staying)
+      + (holds + lines.flat_map(line => line.holds)).map(hold => hold.name)
+    expect crew.told.all(name => crew.told.count(it => it == name) == 1 and not crew.is_due(name))
     before = copy crew
     expect lifted.all(name => lines.count(line => line.name == name) == 1)
     expect not can_lift_fewer(before, lifted)
     expect crew.lift(lifted)
-    for line in lines { expect crew.obey(line, before) }
+    crew.steady(holds)
+    for line in lines {
+      expect line.staying.all(name => crew.is_standing_on(name, line.name))
+      expect crew.obey(line, before)
+      expect line.staying.all(name => crew.is_standing_on(name, line.name))
+      crew.steady(line.holds)
+    }
+
+    expect crew.steadied.is_empty()
 
     for id, item in plan.items {
       place = crew.table.get(item.name)
@@ -58,27 +77,39 @@ fn names_in(list: Str?) -> List<Text> {
   names.split_text(", ").list().map(name => "{name}")
 }
 
-fn read_line(sentence: Str) -> Line {
+// A line's holds are at its end, with a sentence for each product.
+fn split_holds(line: Str) -> (Text, List<Hold>) {
+  parts = line.split_text(" Hold ").list()
+  holds = parts[1..].map(part => {
+    (name, rest) = part.cut_text(" in place until ")
+    Hold { name, until: rest?.strip_suffix(" is under it.") else panic("{part} names no riser") }
+  })
+
+  (parts[0], holds)
+}
+
+fn read_line(whole: Str) -> Line {
+  (sentence, holds) = split_holds(whole)
   (order, warning) = sentence.cut_text(" Leave ")
   staying = names_in(warning?.strip_suffix(" in place."))
   words = order.strip_suffix(".") else panic("a sentence ends with a period")
 
   if words.strip_prefix("Take ")?.strip_suffix(" off the table") is some(name) {
-    return Line { name, deed: :take_off, staying }
+    return Line { name, deed: :take_off, staying, holds }
   }
 
   if words.cut_text(" rides along on ") is (name, some(riser)) {
-    return Line { name, deed: :ride(riser), staying }
+    return Line { name, deed: :ride(riser), staying, holds }
   }
 
   if words.strip_prefix("Put ")?.cut_text(" at ") is some((name, some(to))) {
-    return Line { name, deed: :put(to), staying }
+    return Line { name, deed: :put(to), staying, holds }
   }
 
   (name, route) =
     (words.strip_prefix("Move ") else panic("{sentence} isn't an order")).cut_text(" from ")
   (from, some(to)) = (route else "").cut_text(" to ") else panic("{sentence} has no route")
-  Line { name, deed: :move(from, to), staying }
+  Line { name, deed: :move(from, to), staying, holds }
 }
 
 // Tries every shorter list of things to lift, with the lines in whatever order can be done.
@@ -144,6 +175,23 @@ fn Crew.obey(edit self, line: Line, before: Crew) -> Bool {
   true
 }
 
+// After each line, the crew holds what it has been told to, and nothing else may be in midair.
+fn Crew.steady(edit self, holds: [Hold]) {
+  steadied = @steadied.filter(hold => not @is_standing_on(hold.name, hold.until)) + holds
+  for name, place in @table {
+    is_held_up = place.z == 0
+      or @held.has(name)
+      or @things.any(riser => @is_standing_on(name, riser.name))
+    expect is_held_up != steadied.any(hold => hold.name == name)
+  }
+
+  @steadied = steadied
+}
+
+fn Crew.is_standing_on(self, name: Str, riser: Str) -> Bool {
+  @is_over(name, riser) and not @held.has(riser) and @table[name].z == @thing(riser).size.height
+}
+
 fn Crew.is_due(self, name: Str) -> Bool { @to_do.any(line => line.name == name) }
 
 fn Crew.riders(self, riser: Str) -> List<Text> {
@@ -152,7 +200,7 @@ fn Crew.riders(self, riser: Str) -> List<Text> {
 
 // Whatever was on the line's thing has left it, is held, or is meant to ride along.
 fn Crew.is_unloaded(self, line: Line, before: Crew) -> Bool {
-  before.load(line.name, line.staying).all(name => {
+  before.load(line.name, @told).all(name => {
     @riders(line.name).has(name) or @held.has(name) or (before.is_due(name) and not @is_due(name))
   })
 }
@@ -178,7 +226,7 @@ fn Crew.free_place(self, name: Str, destination: Str) -> Place? {
   to
 }
 
-// What goes along with a riser that's picked up, unless the crew is told to leave it.
+// What goes along with a riser that's picked up, unless the crew is told to leave or hold it.
 fn Crew.load(self, riser: Str, staying: [Text]) -> List<Text> {
   @table.keys().filter(name => @is_over(name, riser) and not staying.has(name))
 }

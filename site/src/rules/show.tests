@@ -2,7 +2,7 @@ import random
 import ./crew { Tape, follow_sheet }
 import ./editing { Edit, apply, much_edited, with_some_skips }
 import ./helpers { at, cube, riser }
-import ./items { Item }
+import ./items { Dimensions, Item }
 import ./moves { Position, position }
 import ./plan { Turn }
 import ./samples { bare_table, tea_shop }
@@ -92,6 +92,48 @@ test "on a crowded table the crew never finds a place taken, and lifts nothing t
   set_time_limit(240s)
   var rng = random.new(1)
   for _ in 0..300 { follow_words(reshuffled(edit rng)) }
+}
+
+// Risers of one height are dealt out afresh in each turn, under products that mostly stay put.
+fn with_changing_risers(edit rng: random.Rng) -> Plan {
+  var plan = bare_table()
+  sachet = cube().resized(Dimensions { width: 30, depth: 30, height: 50 })
+  sites = [at(130, 130), at(330, 280), at(530, 130)]
+  for index in 0..10 {
+    item = if index < 4 { riser() } else { sachet }
+    plan.items[index] = Item { ..item, name: "Thing {index}" }
+  }
+
+  plan.turns = List.filled_by(8, turn => Turn { id: turn + 1, featured: none, spots: Map() })
+  for turn in 0..8 {
+    var risers = [0, 1, 2, 3]
+    if rng.below(2) == 0 { rng.shuffle(edit risers) }
+    for index, site in sites {
+      spot = at(site.x - 40 + 40 * rng.below(3), site.y - 120 + 40 * rng.below(3))
+      _ = plan.put(turn, risers[index], spot)
+      _ = plan.put(turn, 4 + index, site)
+      _ = plan.put(turn, 7 + index, at(site.x + 30 + 10 * (rng.below(4) / 3), site.y))
+    }
+  }
+
+  plan
+}
+
+test "however risers change under products that stay, the crew is never left with one in midair" {
+  set_time_limit(240s)
+  var rng = random.new(4), sentences = List<Text>()
+  for _ in 0..200 {
+    sentences.append(follow_words(with_changing_risers(edit rng)))
+  }
+
+  for words in ["table. Hold ", "clear. Hold ", "under it. Hold ", " Leave "] {
+    expect sentences.any(sentence => sentence.contains(words))
+  }
+
+  // A riser that's lifted is taken from under its product, even if it's only going to slide.
+  expect sentences.any(
+    it => it.starts_with("First lift Thing 1 clear.") and it.ends_with("Thing 1 is under it.")
+  )
 }
 
 test "whichever turns are skipped, the crew sets each of the others from the table that it has" {
