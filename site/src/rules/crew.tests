@@ -179,9 +179,8 @@ fn Crew.obey(edit self, line: Line, before: Crew) -> Bool {
 fn Crew.steady(edit self, holds: [Hold]) {
   steadied = @steadied.filter(hold => not @is_standing_on(hold.name, hold.until)) + holds
   for name, place in @table {
-    is_held_up = place.z == 0
-      or @held.has(name)
-      or @things.any(riser => @is_standing_on(name, riser.name))
+    is_held_up =
+      place.z == 0 or @held.has(name) or @things.any(riser => @is_standing_on(name, riser.name))
     expect is_held_up != steadied.any(hold => hold.name == name)
   }
 

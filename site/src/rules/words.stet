@@ -1,4 +1,5 @@
 // What the page and the printout say about a show.
+import ./holding { care_for_load }
 import ./items { Id }
 import ./marks { Mark, mark_under }
 import ./moves { Move }
@@ -69,17 +70,29 @@ pub fn status(verdict: Verdict) -> Str {
 // The line above a list of moves that no order would make possible without it.
 pub fn first_lift(cue: Cue) -> Text? {
   if cue.lifted.is_empty() { return none }
-  "First lift {listed(cue.lifted.map(id => cue.before.pieces[id].item.name))} clear."
+  line = "First lift {listed(cue.lifted.map(id => cue.before.pieces[id].item.name))} clear."
+  line + cue.lifted.map(id => cautions(id, cue)).join("")
 }
 
 pub fn instruction(move: Move, cue: Cue, marks: Map<Mark, Text>) -> Text {
-  // If a riser slides under a product that stays still, the crew mustn't carry that along.
-  riser = cue.before.pieces.get(move.id)
-  staying = cue.before.pieces.filter(
-    (id, piece) => riser?.carries(piece) == true and cue.moves.all(it => it.id != id)
-  )
-  if staying.is_empty() { return order(move, cue, marks) }
-  "{order(move, cue, marks)} Leave {listed(staying.map((_, piece) => piece.item.name))} in place."
+  line = order(move, cue, marks)
+  if cue.lifted.has(move.id) { line } else { line + cautions(move.id, cue) }
+}
+
+// The end of the line that first picks up a riser, about the products on it that stay where they
+// are.
+fn cautions(riser: Id, cue: Cue) -> Text {
+  var left = List<Text>(), holds = ""
+  for id, care in care_for_load(riser, cue.lifted.has(riser), cue.before, cue.stage) {
+    name = cue.stage.pieces[id].item.name
+    match care {
+      :leave => left.push(name)
+      :hold(next) =>
+        holds.add(" Hold {name} in place until {cue.stage.pieces[next].item.name} is under it.")
+    }
+  }
+
+  if left.is_empty() { holds } else { " Leave {listed(left)} in place.{holds}" }
 }
 
 fn order(move: Move, cue: Cue, marks: Map<Mark, Text>) -> Text {
