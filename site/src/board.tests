@@ -125,3 +125,17 @@ test "the table shows its tape marks, the featured product and where things have
   expect tab.count(css(`[aria-label="Mooncakes on the table"] .star.passing`)) == 1
   expect tab.count(css(".star")) == 1
 }
+
+// A star is on its product's back right corner, and is about 3 cm across.
+test "the outer part of a star drags its product, and not the riser under it" {
+  tab = open_tab("/")
+  tab.click("Turn 2: Mooncakes")
+  drag(tab, (481, 446), (481, 476))
+  expect drawn_at(tab, "Mooncakes") == (400, 410) and drawn_at(tab, "Tall riser") == (400, 350)
+}
+
+test "so it does over the bare table" {
+  tab = open_tab("/")
+  drag(tab, (381, 206), (381, 236))
+  expect drawn_at(tab, "Jasmine tea") == (330, 140)
+}
