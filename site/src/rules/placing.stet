@@ -159,11 +159,9 @@ pub spec fn fits(id: Id, table: Table, items: Map<Id, Item>, spots: Map<Id, Spot
   }
 }
 
-// The item that a pointer is over. A product is on top of its riser.
-pub fn item_at(stage: Stage, x: Int, y: Int) -> Id? {
-  under =
-    stage.pieces.filter((_, it) => it.left() <= x <= it.right() and it.front() <= y <= it.back())
-  under.keys().min_by(id => stage.pieces[id].item.is_riser())
+// Whether something stands on this point of the table.
+pub fn is_covered(stage: Stage, x: Int, y: Int) -> Bool {
+  stage.pieces.any((_, it) => it.left() <= x <= it.right() and it.front() <= y <= it.back())
 }
 
 const grid = 5

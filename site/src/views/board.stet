@@ -6,7 +6,7 @@ import ../studio
 import ./fields { finish_typing }
 import ./interruptions { Interruptions }
 import ./light { Light }
-import ./pieces { Ghosts, Marks, Pieces }
+import ./pieces { Ghosts, Marks, Pieces, piece_under }
 import ./scout { ClearSpots }
 import ./tabletop { Paper, Rulers }
 
@@ -36,15 +36,16 @@ pub view Board() {
   fn grab(event: PointerEvent) {
     if event.button != 0 or @grip is not none { return }
 
-    // The point is found first, since what was typed may be a new size for the table.
-    (x, y) = on_table(event)
+    // These are found first, since what was typed may be a new size that moves things.
+    (pressed, (x, y)) = (piece_under(event), on_table(event))
     await finish_typing(event)
     stage = studio.cue.stage
-    id = placing.item_at(stage, x, y) else return
+    id = pressed else return
+    piece = stage.pieces.get(id) else return
     marks = studio.show.marks.keys()
       .filter(mark => mark.riser != id)
       .filter_map(mark => mark.spot_on(stage))
-    @grip = Grip { id, pointer: event.id, from: stage.pieces[id].spot, grabbed_at: (x, y), marks }
+    @grip = Grip { id, pointer: event.id, from: piece.spot, grabbed_at: (x, y), marks }
     studio.pick(id)
     studio.preview(_ => {})
   }

@@ -1,4 +1,5 @@
 // What's on the table in this turn. Each piece can take the focus, and be moved with the keys.
+import browser
 import ../rules/items { Id }
 import ../rules/placing
 import ../studio
@@ -7,11 +8,14 @@ import ./tabletop { Footprint, Tape, Thing }
 pub view Pieces(are_risers: Bool, pen: F64) {
   cue = studio.cue
 
-  for id, piece in cue.stage.pieces {
+  // The featured product is drawn last, so that nothing covers its star.
+  for id in cue.stage.pieces.keys().sorted_by(id => cue.featured == id) {
+    piece = cue.stage.pieces[id]
     if piece.item.is_riser() != are_risers { continue }
     <g
       class="piece tone-{piece.item.color.name}"
       class.picked={studio.picked == id}
+      data-piece={id}
       role="button"
       tabindex="0"
       aria-label="{piece.item.name} on the table"
@@ -33,13 +37,19 @@ pub view Pieces(are_risers: Bool, pen: F64) {
   }
 }
 
+// This goes by what's drawn, since a star and an outline reach beyond their product's footprint.
+pub fn piece_under(press: PointerEvent) -> Id? {
+  drawn = try document.element_from_point(press.client_x, press.client_y)
+  drawn.closest("[data-piece]")?.get_attribute("data-piece")?.to_int()
+}
+
 pub view Marks(pen: F64) {
   stage = studio.cue.stage
 
   for mark, letter in studio.show.marks key letter {
     spot = mark.spot_on(stage) else continue
     // Tape on the table can't be seen while something stands on it.
-    if mark.riser is none and placing.item_at(stage, spot.x, spot.y - 1) is not none { continue }
+    if mark.riser is none and placing.is_covered(stage, spot.x, spot.y - 1) { continue }
     <Tape letter={letter} spot={spot} depth={stage.table.depth} pen={pen}/>
   }
 }
