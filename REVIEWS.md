@@ -1,5 +1,8 @@
 # Reviews
 
+Nothing here is still open. The bug and four of the questions have been fixed, and README.md gives the
+other six as limits.
+
 ## 2027-01-09, at 6d3e601
 
 One bug was found, and it's in speed. No wrong verdict, wrong move list, lost work or panic was seen.
