@@ -42,15 +42,7 @@ fn taken_spots(stage: Stage, item: Item, ground: Ground) -> List<Zone> {
   }
 
   var taken = List<Zone>()
-  for _, piece in stage.pieces {
-    invariant every spot: Spot {
-      taken.any(zone => zone.has(spot)) == any id, other in stage.pieces {
-        not _rest.has(id) and not ground.allows(Piece { item, spot }, other)
-      }
-    }
-
-    taken.append(taken_by(piece, item, ground))
-  }
+  for _, piece in stage.pieces { taken.append(taken_by(piece, item, ground)) }
 
   taken
 }

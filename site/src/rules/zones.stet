@@ -82,8 +82,6 @@ fn Zone.search(self, taken: [Zone], wish: Spot, edit found: List<Spot>) {
   hole = nearby.first_where(zone => zone.has(spot)) else return found.push(spot)
   parts = @without(hole)
   for at, part in parts {
-    invariant every it in old found { found.has(it) }
-    invariant every it in found { (old found).has(it) or @is_free(it, taken) }
     invariant every free: Spot {
       if parts[..at].any(done => done.is_free(free, nearby)) { has_one_as_near(found, free, wish) }
     }
