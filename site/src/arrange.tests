@@ -1,5 +1,5 @@
 import test_tabs { BrowserTab, css, open_tab, wait }
-import ./helpers { drawn_at, enter, open_plan, saved_plan, skipping }
+import ./helpers { drawn_at, enter, notice_texts, open_plan, saved_plan, skipping }
 import ./rules/samples
 
 with test_tabs
@@ -7,7 +7,7 @@ with test_tabs
 // Returns what the page says, and waits for that to go.
 fn arrange(tab: BrowserTab) -> ignorable List<Text> {
   tab.click("Arrange the show")
-  said = tab.texts(css(".toast > span"))
+  said = notice_texts(tab)
   wait(16s)
   said
 }

@@ -1,6 +1,9 @@
 import json
-import test_tabs { BrowserTab, css, open_blank_tab, open_tab }
-import ./helpers { drawn_at, enter, headline, open_plan, saved_plan }
+import test_tabs { BrowserTab, css, open_tab }
+import ./helpers {
+  bare_table_choice, choose_new, drawn_at, enter, headline, open_file, open_plan, open_stored,
+  sample_choice, saved_plan,
+}
 import ./rules/plan { Plan }
 import ./rules/samples
 
@@ -9,8 +12,7 @@ with test_tabs
 test "a show can be built from a bare table" {
   tab = open_tab("/")
   enter(tab, "Lens", "24")
-  tab.click("New")
-  tab.click("A bare table, with this camera and these phones")
+  choose_new(tab, bare_table_choice)
   tab.click("Replace")
   expect headline(tab) == "Nothing is featured yet" and tab.value("Lens") == "24"
   expect tab.is_disabled("Add a turn")
@@ -33,8 +35,7 @@ test "a plan that's downloaded opens in another browser, where Undo takes it bac
   expect file.name == "Mid-Autumn tea sale.json"
 
   other = open_tab("/", browser: "studio")
-  other.add_file("plan.json", "application/json", file.body)
-  other.type(css("header input[type=file]"), "plan.json")
+  open_file(other, file.body)
   expect drawn_at(other, "Jasmine tea") == (500, 110)
   other.click("Undo")
   expect drawn_at(other, "Jasmine tea") == (330, 110)
@@ -42,16 +43,13 @@ test "a plan that's downloaded opens in another browser, where Undo takes it bac
 
 test "a file that isn't a plan changes nothing" {
   tab = open_tab("/")
-  tab.add_file("list.json", "application/json", `{"title": "Shopping"}`.bytes)
-  tab.type(css("header input[type=file]"), "list.json")
+  open_file(tab, `{"title": "Shopping"}`.bytes)
   expect tab.is_visible("That file isn't a plan from this page, so nothing has changed.")
   expect tab.is_disabled("Undo")
 }
 
 test "the page opens on the sample if what was saved is damaged" {
-  tab = open_blank_tab()
-  tab.store(:local, "plan", json.encode(samples.bare_table()).replace(`"lens":26`, `"lens":0`))
-  tab.visit("/")
+  tab = open_stored(json.encode(samples.bare_table()).replace(`"lens":26`, `"lens":0`))
   expect headline(tab) == "Jasmine tea doesn't pass"
   expect tab.is_visible("The plan that was saved here couldn't be read, so this is the sample.")
 }
@@ -86,8 +84,7 @@ const clear_moves: List<Text> = [
 
 test "things that share a name in an opened file are numbered, and the page says so" {
   tab = open_tab("/")
-  tab.add_file("plan.json", "application/json", json.encode(muddled()).bytes)
-  tab.type(css("header input[type=file]"), "plan.json")
+  open_file(tab, json.encode(muddled()).bytes)
   expect tab.texts(css(".moves li")) == clear_moves
   expect tab.texts(css("figcaption b")) == ["Tall", "Tall 2", "Foldable"]
   expect tab.is_visible("Some names were blank or taken, so there's now Tea 2, Table 2 and Tall 2.")
@@ -103,38 +100,26 @@ test "a plan that was already saved with shared names is kept, and its numbers s
   expect drawn_at(tab, "Tea 2") == (190, 380)
 }
 
-const bare_table = "A bare table, with this camera and these phones"
-
-fn choose_new(tab: BrowserTab, choice: Str) {
-  tab.click("New")
-  tab.click(choice)
-}
-
-fn choose_file(tab: BrowserTab, body: [u8]) {
-  tab.add_file("plan.json", "application/json", body)
-  tab.type(css("header input[type=file]"), "plan.json")
-}
-
 test "New and Open ask before they replace a plan, unless it's the untouched sample" {
   tab = open_tab("/")
-  choose_new(tab, bare_table)
+  choose_new(tab, bare_table_choice)
   expect headline(tab) == "Nothing is featured yet" and tab.count(css("dialog")) == 0
   tab.click("Undo")
   enter(tab, "Lens", "30")
   tab.reload()
-  choose_new(tab, bare_table)
+  choose_new(tab, bare_table_choice)
   expect tab.texts(css("dialog h2")) == ["Replace “Mid-Autumn tea sale”?"]
   expect tab.texts(css("dialog button")) == ["Download and replace", "Replace", "Cancel"]
   tab.click("Cancel")
   expect tab.count(css(".item")) == 6 and tab.value("Lens") == "30" and tab.is_disabled("Undo")
 
-  choose_new(tab, bare_table)
+  choose_new(tab, bare_table_choice)
   tab.click("Download and replace")
   [file] = tab.downloads() else panic("one file was downloaded")
   kept = json.try_decode<Plan>(file.text()) else panic("it's a plan")
   expect kept.camera.lens == 30 and kept.items.size == 6
   expect headline(tab) == "Nothing is featured yet" and tab.count(css(".item")) == 0
-  choose_file(tab, file.body)
+  open_file(tab, file.body)
   expect tab.texts(css("dialog h2")) == ["Replace “Untitled stream”?"]
 }
 
@@ -155,13 +140,13 @@ fn touched(part: Int) -> Plan {
 
 test "however a plan is replaced, any work in it is only given up by choice" {
   set_time_limit(360s)
-  way = each(bare_table, "The sample tea sale", "Open")
+  way = each(bare_table_choice, sample_choice, "Open")
   for part in 0..6 {
     plan = touched(part)
     tab = open_plan(plan)
     for answer in ["Cancel", "Escape", "Replace", "Download and replace"] {
       if way == "Open" {
-        choose_file(tab, json.encode(samples.bare_table()).bytes)
+        open_file(tab, json.encode(samples.bare_table()).bytes)
       } else {
         choose_new(tab, way)
       }
@@ -187,17 +172,17 @@ test "however a plan is replaced, any work in it is only given up by choice" {
 
 test "a file that's refused asks nothing, and one that's canceled says nothing of its names" {
   tab = open_plan(touched(0))
-  choose_file(tab, json.encode(muddled()).bytes)
+  open_file(tab, json.encode(muddled()).bytes)
   tab.click("Cancel")
   expect tab.count(css(".toast")) == 0
-  choose_file(tab, `{"title": "Shopping"}`.bytes)
+  open_file(tab, `{"title": "Shopping"}`.bytes)
   expect tab.is_visible("That file isn't a plan from this page, so nothing has changed.")
   expect tab.count(css("dialog")) == 0 and saved_plan(tab) == touched(0)
 }
 
 test "the question is about the plan as it now is, if another tab changes that meanwhile" {
   tab = open_plan(touched(0))
-  choose_new(tab, bare_table)
+  choose_new(tab, bare_table_choice)
   other = open_tab("/")
   enter(other, "Lens", "30")
   tab.click("Download and replace")
@@ -208,7 +193,7 @@ test "the question is about the plan as it now is, if another tab changes that m
 test "the question fits a phone, even with a long title" {
   tab = open_plan(Plan { ..samples.tea_shop(), title: "W".repeat(40) })
   tab.resize(360, 740)
-  choose_new(tab, bare_table)
+  choose_new(tab, bare_table_choice)
   expect tab.is_focused("Cancel") and not tab.overflows_horizontally(css("dialog"))
   expect tab.bounding_boxes(css("dialog button")).all(it => 0.0 < it.x < 360.0 - it.width)
 }

@@ -1,13 +1,41 @@
 // Steps that the page tests share. They take the table to be the sample's, which is 55 cm deep.
 import json
-import test_tabs { BrowserTab, css, open_blank_tab }
+import test_tabs { BrowserTab, css, open_blank_tab, open_tab }
 import ./rules/plan { Plan }
 
-pub fn open_plan(plan: Plan) -> BrowserTab {
+pub fn open_plan(plan: Plan) -> BrowserTab { open_stored(json.encode(plan)) }
+
+// Opens the page with this text as its saved plan, which may be an older or a damaged one.
+pub fn open_stored(text: Str) -> BrowserTab {
   tab = open_blank_tab()
-  tab.store(:local, "plan", json.encode(plan))
-  tab.visit("/")
+  restart_with(tab, text)
   tab
+}
+
+pub fn restart_with(tab: BrowserTab, stored: Str) {
+  tab.store(:local, "plan", stored)
+  tab.visit("/")
+}
+
+// Opens the sample. Measuring something moves the test from the simulated browser to Chromium.
+pub fn open_in_chromium() -> BrowserTab {
+  tab = open_tab("/")
+  _ = tab.bounding_box("Undo")
+  tab
+}
+
+// Chooses a file for the Open button.
+pub fn open_file(tab: BrowserTab, body: [u8]) {
+  tab.add_file("plan.json", "application/json", body)
+  tab.type(css("header input[type=file]"), "plan.json")
+}
+
+pub const bare_table_choice = "A bare table, with this camera and these phones"
+pub const sample_choice = "The sample tea sale"
+
+pub fn choose_new(tab: BrowserTab, choice: Str) {
+  tab.click("New")
+  tab.click(choice)
 }
 
 // Turns are given by the numbers that the page shows.
@@ -50,6 +78,18 @@ fn number(tab: BrowserTab, target: Str, attribute: Str) -> Int {
 pub fn headline(tab: BrowserTab) -> Text { tab.texts(css(".verdict h2")).join("") }
 
 pub fn reasons(tab: BrowserTab) -> Text { tab.texts(css(".verdict p")).join("") }
+
+pub fn notice_texts(tab: BrowserTab) -> List<Text> { tab.texts(css(".toast > span")) }
+
+// The labels of the screen's fields for measurements and names.
+pub fn field_labels(tab: BrowserTab) -> List<Text> {
+  tab.texts(css(".measure > span:first-child, .name-field > span"))
+}
+
+// Something else to type in a field that shows this measurement or name.
+pub fn another(value: Str) -> Text {
+  value.to_float().map(number => "{number + 1.0}") else "Oolong"
+}
 
 pub fn enter(tab: BrowserTab, field: Str, text: Str) {
   tab.type(field, text)

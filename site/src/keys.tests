@@ -1,18 +1,11 @@
 // The keys for Undo and Redo, while a field has the focus. These need Chromium, which has an undo
 // of its own for text.
-import test_tabs { BrowserTab, css, open_tab, role }
-import ./helpers { enter, open_plan, saved_plan }
+import test_tabs { BrowserTab, css, role }
+import ./helpers { another, enter, field_labels, open_in_chromium, open_plan, saved_plan }
 import ./rules/plan { Plan }
 import ./rules/samples
 
 with test_tabs
-
-// Measuring something moves the test to Chromium.
-fn open_in_chromium() -> BrowserTab {
-  tab = open_tab("/")
-  _ = tab.bounding_box("Undo")
-  tab
-}
 
 fn click_elsewhere(tab: BrowserTab) { tab.click(css("h1")) }
 
@@ -43,13 +36,9 @@ fn show_fields(tab: BrowserTab, screen: Str) -> List<Text> {
   enter(tab, "Lens", "30")
   tab.click(role(:tab, screen))
   if screen == "Phones" { tab.click("Pick Comments, overlay 3") }
-  fields = tab.texts(css(".measure > span:first-child, .name-field > span"))
+  fields = field_labels(tab)
   expect not fields.is_empty() and fields.size == tab.count(css("input:not([type])"))
   fields
-}
-
-fn another(value: Str) -> Text {
-  value.to_float().map(number => "{number + 1.0}") else "Oolong"
 }
 
 // What's saved, and what a field shows.

@@ -1,7 +1,7 @@
 // A label shrinks to fit its box, and comes back when the box has room.
 import json
-import test_tabs { BrowserTab, css, open_blank_tab, open_tab }
-import ./helpers { enter, headline, reasons }
+import test_tabs { BrowserTab, open_tab }
+import ./helpers { enter, headline, open_file, open_in_chromium, open_stored, reasons }
 import ./rules/samples
 
 with test_tabs
@@ -34,8 +34,7 @@ test "a label comes back after a reload, and from a file" {
   tab.click("Download")
 
   other = open_tab("/", browser: "studio")
-  other.add_file("plan.json", "application/json", tab.downloads()[0].body)
-  other.type(css("header input[type=file]"), "plan.json")
+  open_file(other, tab.downloads()[0].body)
   enter(other, "Height", "15")
   expect label(other) == "7.2 by 6, 3 up"
 }
@@ -58,16 +57,13 @@ test "entering one of a label's measurements settles all three, until it's undon
 test "an older plan opens with its labels as they are" {
   older = json.encode(samples.tea_shop()).replace(`"width":72`, `"width":10`)
   expect not older.contains("full_label")
-  tab = open_blank_tab()
-  tab.store(:local, "plan", older)
-  tab.visit("/")
+  tab = open_stored(older)
   enter(tab, "Width", "20")
   expect label(tab) == "1 by 6, 3 up"
 }
 
 test "entering the number that's already shown settles the label too" {
-  tab = open_tab("/")
-  _ = tab.bounding_box("Undo")  // This needs Chromium, which sees no change in such an entry.
+  tab = open_in_chromium()  // Only a real browser sees no change in such an entry.
   enter(tab, "Width", "5")
   field = each("Label width", "Label height", "Above base")
   tab.type(field, tab.value(field))
@@ -77,8 +73,7 @@ test "entering the number that's already shown settles the label too" {
 }
 
 test "a visit to a label's field settles nothing, and nor does typing that's undone" {
-  tab = open_tab("/")
-  _ = tab.bounding_box("Undo")
+  tab = open_in_chromium()
   enter(tab, "Width", "5")
   enter(tab, "Lens", "30")
   tab.focus("Label width")

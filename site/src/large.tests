@@ -1,6 +1,6 @@
 // Thirty products in thirty turns. `stet profile` on this file times each step.
 import test_tabs { css }
-import ./helpers { open_plan, skipping }
+import ./helpers { notice_texts, open_plan, skipping }
 import ./rules/camera { Camera }
 import ./rules/phones { Overlay }
 import ./rules/plan { Plan, Turn }
@@ -33,7 +33,7 @@ test "thirty turns are all made safe" {
   set_time_limit(120s)
   tab = open_plan(Plan { ..thirty_turns(), room_to_spare: 30 })
   tab.click("Arrange the show")
-  expect tab.texts(css(".toast > span")) == ["30 of 30 turns pass."]
+  expect notice_texts(tab) == ["30 of 30 turns pass."]
 }
 
 test "of thirty turns, all but the first and the last can be skipped" {
@@ -42,7 +42,7 @@ test "of thirty turns, all but the first and the last can be skipped" {
   tab.click("Turn 2: Box 1")
   tab.click("Skip this turn")
   tab.click("Arrange the show")
-  expect tab.texts(css(".toast > span")) == ["2 of 2 turns pass."]
+  expect notice_texts(tab) == ["2 of 2 turns pass."]
   tab.click("Run sheet")
   expect tab.count(css(".turn-card")) == 2 and tab.count(css(`[aria-label="Turn 30"] li`)) == 2
   expect tab.texts(css(".skips"))[0].split(';').list().size == 28
@@ -56,5 +56,5 @@ test "the slowest search, where every spot is in frame and fails only at the las
   plan.phones[2].overlays.push(Overlay { kind: :comments, area: whole_screen })
   tab = open_plan(plan)
   tab.click("Arrange the show")
-  expect tab.texts(css(".toast > span"))[0].starts_with("0 of 30 turns pass.")
+  expect notice_texts(tab)[0].starts_with("0 of 30 turns pass.")
 }

@@ -4,8 +4,8 @@ import codec
 import json
 import random
 import sha256
-import test_tabs { css }
-import ./helpers { enter, open_plan, saved_plan }
+import test_tabs
+import ./helpers { enter, notice_texts, open_plan, saved_plan }
 import ./rules/arranging
 import ./rules/plan { Plan, Turn }
 import ./rules/samples
@@ -32,7 +32,7 @@ test "a narrower table makes room in a hundred arranged turns" {
   set_time_limit(120s)
   tab = open_plan(arranged_show())
   enter(tab, "Table width", "200")
-  expect tab.texts(css(".toast > span"))[0]
+  expect notice_texts(tab)[0]
     .ends_with("Product 98 and Product 100 had to move or come off to make room. Check each turn.")
 
   // These are the layouts that the page gave when it tried every snug spot.
@@ -93,7 +93,7 @@ test "every kind of size can be changed in a hundred turns that are all differen
     tab = open_plan(plan)
     tab.click("Pick {item}")
     enter(tab, field, size)
-    expect tab.texts(css(".toast > span")).any(notice => notice.contains("to make room"))
+    expect notice_texts(tab).any(notice => notice.contains("to make room"))
     tab.close()
   }
 }

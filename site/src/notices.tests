@@ -2,7 +2,7 @@
 import json
 import random
 import test_tabs { BrowserTab, css, open_tab, wait }
-import ./helpers { enter, open_plan, saved_plan }
+import ./helpers { enter, notice_texts, open_file, open_plan, saved_plan }
 import ./rules/editing { much_edited }
 import ./rules/items { Id }
 import ./rules/moves { position }
@@ -61,7 +61,7 @@ test "whatever an edit lifts or drops, in any turn, is named" {
     if before.stage(0).pieces.is_empty() { continue }
     tab = open_plan(before)
     told_to_move = edit_throughout(tab, before, edit rng)
-    (after, notices) = (saved_plan(tab), tab.texts(css(".toast")).join(" "))
+    (after, notices) = (saved_plan(tab), notice_texts(tab).join(" "))
     for at, turn in after.turns {
       earlier = before.turns.find_where(it => it.id == turn.id) else panic("no turn was added")
       for id, item in after.items {
@@ -93,9 +93,8 @@ test "an opened file says what didn't fit in it, and isn't compared with the pla
   plan.items[6].size.depth = 20
   plan.table.depth = 470
   tab = open_tab("/")
-  tab.add_file("plan.json", "application/json", json.encode(plan).bytes)
-  tab.type(css("header input[type=file]"), "plan.json")
-  expect tab.texts(css(".toast > span")).sorted() == [
+  open_file(tab, json.encode(plan).bytes)
+  expect notice_texts(tab).sorted() == [
     "Tall riser had to move or come off to make room. Check each turn.",
     "“Mid-Autumn tea sale” is open. Undo brings back the plan before it.",
   ]
@@ -108,7 +107,7 @@ test "a product that's kept in place says in which turns it's at another height"
   tab.click("Turn 1: Jasmine tea")
   tab.click("Pick Wild honey")
   tab.click("Keep here in every turn")
-  expect tab.texts(css(".toast > span"))
+  expect notice_texts(tab)
     == ["Wild honey is on this spot but at another height in turn 2, so it still has to be moved."]
 }
 
@@ -140,11 +139,11 @@ test "a notice is shown once at a time, and again after it has gone" {
   tab = open_tab("/")
   for lens in ["5", "6", "500"] { enter(tab, "Lens", lens) }
   enter(tab, "Width", "99")
-  expect tab.texts(css(".toast > span")).sorted() == [bad_lens, "Width has to be from 1 to 60 cm."]
+  expect notice_texts(tab).sorted() == [bad_lens, "Width has to be from 1 to 60 cm."]
   wait(6s)
   expect tab.count(css(".toast")) == 0
   enter(tab, "Lens", "5")
-  expect tab.texts(css(".toast > span")) == [bad_lens]
+  expect notice_texts(tab) == [bad_lens]
 }
 
 test "a notice that's dismissed can come straight back" {
@@ -152,7 +151,7 @@ test "a notice that's dismissed can come straight back" {
   enter(tab, "Lens", "5")
   tab.click("Dismiss")
   enter(tab, "Lens", "6")
-  expect tab.texts(css(".toast > span")) == [bad_lens]
+  expect notice_texts(tab) == [bad_lens]
 }
 
 test "a notice that's held under the pointer isn't repeated" {
@@ -162,5 +161,5 @@ test "a notice that's held under the pointer isn't repeated" {
   wait(20s)
   expect tab.is_visible(bad_lens)
   enter(tab, "Lens", "6")
-  expect tab.texts(css(".toast > span")) == [bad_lens]
+  expect notice_texts(tab) == [bad_lens]
 }

@@ -1,5 +1,5 @@
 import test_tabs { BrowserTab, css, open_tab }
-import ./helpers { drawn_at, enter }
+import ./helpers { drawn_at, enter, open_file }
 
 with test_tabs
 
@@ -36,7 +36,6 @@ test "pins and room to spare are downloaded with the plan" {
   enter(tab, "Room to spare", "0")
   tab.click("Download")
   other = open_tab("/", browser: "studio")
-  other.add_file("plan.json", "application/json", tab.downloads()[0].body)
-  other.type(css("header input[type=file]"), "plan.json")
+  open_file(other, tab.downloads()[0].body)
   expect pinned(other) == ["Jasmine tea"] and other.value("Room to spare") == "0"
 }

@@ -1,15 +1,14 @@
 // What's removed makes way for the next thing, which the rest of a double click mustn't take too.
 import json
 import test_tabs { BrowserTab, css, open_blank_tab, role, wait }
-import ./helpers { saved_plan }
+import ./helpers { restart_with, saved_plan }
 import ./rules/plan { Plan }
 import ./rules/samples
 
 with test_tabs
 
 fn start(tab: BrowserTab, screen: Str) {
-  tab.store(:local, "plan", json.encode(samples.tea_shop()))
-  tab.visit("/")
+  restart_with(tab, json.encode(samples.tea_shop()))
   tab.click(role(:tab, screen))
 }
 

@@ -1,6 +1,6 @@
 import json
-import test_tabs { BrowserTab, css, open_blank_tab, open_tab }
-import ./helpers { enter, headline }
+import test_tabs { BrowserTab, css, open_tab }
+import ./helpers { bare_table_choice, choose_new, enter, headline, open_stored }
 import ./rules/samples
 
 with test_tabs
@@ -47,8 +47,7 @@ test "room to spare is from 0 to 3 cm, and is undone and saved" {
 test "a bare table keeps the room to spare, as it does the camera" {
   tab = open_tab("/")
   enter(tab, "Room to spare", "2")
-  tab.click("New")
-  tab.click("A bare table, with this camera and these phones")
+  choose_new(tab, bare_table_choice)
   tab.click("Replace")
   expect headline(tab) == "Nothing is featured yet" and tab.value("Room to spare") == "2"
 }
@@ -59,9 +58,7 @@ test "an older plan opens with 1 cm and no pins" {
     .replace(`,"is_pinned":false`, "")
     .replace("Jasmine", "Old")
   expect not older.contains("room") and not older.contains("pinned")
-  tab = open_blank_tab()
-  tab.store(:local, "plan", older)
-  tab.visit("/")
+  tab = open_stored(older)
   expect headline(tab) == "Old tea doesn't pass" and tab.value("Room to spare") == "1"
   expect not tab.is_checked("Pinned") and tab.count(css(".pinned")) == 0
 }

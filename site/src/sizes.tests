@@ -1,6 +1,6 @@
 // A new size applies to every turn, and mustn't part a product from its riser without need.
 import test_tabs { BrowserTab, css, open_tab }
-import ./helpers { enter, saved_plan }
+import ./helpers { enter, notice_texts, saved_plan }
 import ./rules/items { Id }
 import ./rules/samples
 import ./rules/stage { Spot }
@@ -35,7 +35,7 @@ test "a riser that a narrower table pushes aside takes its product along, and li
 
   expect places(tab, honey) == List.filled(4, (560, 240, 60))
   expect places(tab, brick)[2] == (530, 180, 0) and saved_plan(tab) == expected
-  expect tab.texts(css(".toast > span"))
+  expect notice_texts(tab)
     == ["Wild honey and Low riser had to move or come off to make room. Check each turn."]
   tab.click("Undo")
   expect saved_plan(tab) == samples.tea_shop() and tab.is_disabled("Undo")

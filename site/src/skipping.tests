@@ -1,6 +1,9 @@
 import json
 import test_tabs { BrowserTab, css, open_tab, role }
-import ./helpers { drawn_at, enter, headline, open_plan, saved_plan, skipping }
+import ./helpers {
+  bare_table_choice, choose_new, drawn_at, enter, headline, notice_texts, open_file, open_plan,
+  saved_plan, skipping,
+}
 import ./rules/samples
 
 with test_tabs
@@ -37,11 +40,6 @@ fn whole_sheet(tab: BrowserTab) -> Text { on_sheet(tab, ".run-sheet").join("") }
 // The heading of the picked turn's moves, and all that's said under it.
 fn changeover(tab: BrowserTab) -> List<Text> { tab.texts(css(".changeover :is(h2, p, li)")) }
 
-fn open_file(tab: BrowserTab, body: [u8]) {
-  tab.add_file("plan.json", "application/json", body)
-  tab.type(css("header input[type=file]"), "plan.json")
-}
-
 test "a skipped turn stays in the running order, leaves the sheet, and comes back with one Undo" {
   tab = open_tab("/")
   marks = on_sheet(tab, "tbody td")
@@ -65,8 +63,7 @@ test "a skip is saved and downloaded, and unticking it gives the same sheet back
   tab.reload()
   expect tab.texts(css(".turn.skipped b")) == ["Pu'er brick"]
   tab.click("Download")
-  tab.click("New")
-  tab.click("A bare table, with this camera and these phones")
+  choose_new(tab, bare_table_choice)
   tab.click("Replace")
   expect tab.count(css(".turn.skipped")) == 0
   open_file(tab, tab.downloads()[0].body)
@@ -80,7 +77,7 @@ test "a skipped turn is arranged with the rest, and is ready when it comes back"
   tab = open_tab("/")
   toggle_skip(tab, 4)
   tab.click("Arrange the show")
-  expect tab.texts(css(".toast > span")) == ["3 of 3 turns pass."]
+  expect notice_texts(tab) == ["3 of 3 turns pass."]
   expect tab.is_checked("Skip this turn")
   tab.click("Skip this turn")
   expect drawn_at(tab, "Pu'er brick") == (400, 250)

@@ -1,5 +1,5 @@
 import test_tabs { BrowserTab, css, open_blank_tab }
-import ./helpers { drawn_at }
+import ./helpers { another, drawn_at, field_labels }
 
 with test_tabs
 
@@ -46,12 +46,12 @@ fn plans_saved(screen: Str, presses_enter: Bool) -> List<Text?> {
   tab.click(test_tabs.role(:tab, screen))
   pick = if screen == "Table" { "Pick Jasmine tea" } else { "Pick Comments, overlay 3" }
   tab.click(pick)
-  fields = tab.texts(css(".measure > span:first-child, .name-field > span"))
+  fields = field_labels(tab)
   expect fields.size >= 4
 
   var saved = List<Text?>()
   for field in fields {
-    tab.type(field, tab.value(field).to_float().map(number => "{number + 1.0}") else "Oolong")
+    tab.type(field, another(tab.value(field)))
     if presses_enter { tab.press("enter") }
     swipe(tab, screen)
     saved.push(tab.stored(:local, "plan"))
