@@ -1,6 +1,6 @@
 import test_tabs { BrowserTab, css, open_tab, wait }
 import ./helpers { drawn_at, enter, notice_texts, open_plan, saved_plan, skipping }
-import ./rules/samples
+import ./rules/samples { brick, cakes, honey, low_riser, tall_riser }
 
 with test_tabs
 
@@ -70,7 +70,7 @@ test "pinned products keep their positions, even where one hides the other" {
   expect arrange(tab) == ["3 of 4 turns pass. Turn 3 fails."]
   expect featured_at(tab) == [(400, 250), (400, 250), (600, 320), (400, 380)]
   for index, turn in saved_plan(tab).turns {
-    for id in [3, 4, 5, 6] {
+    for id in [honey, brick, tall_riser, low_riser] {
       expect turn.spots[id] == samples.tea_shop().turns[index].spots[id]
     }
   }
@@ -109,7 +109,7 @@ test "with no room out of the picture, products wait off the table" {
 test "a pinned product that's off the table isn't said to be waiting" {
   var plan = samples.tea_shop()
   plan.camera.lens = 13
-  for id in [2, 3, 4] { plan.items[id].is_pinned = true }
+  for id in [cakes, honey, brick] { plan.items[id].is_pinned = true }
   expect arrange(open_plan(plan))
     == ["3 of 4 turns pass. Turn 3 fails. Jasmine tea waits off the table."]
 }

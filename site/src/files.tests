@@ -5,7 +5,7 @@ import ./helpers {
   sample_choice, saved_plan,
 }
 import ./rules/plan { Plan }
-import ./rules/samples
+import ./rules/samples { brick, low_riser, tall_riser, tea }
 
 with test_tabs
 
@@ -66,9 +66,9 @@ test "work goes on when the browser's storage is full, with a warning" {
 // The sample, with two products called Tea, a riser called Table and two phones called Tall.
 fn muddled() -> Plan {
   var plan = samples.tea_shop()
-  plan.items[1].name = "Tea"
-  plan.items[4].name = "Tea"
-  plan.items[5].name = "Table"
+  plan.items[tea].name = "Tea"
+  plan.items[brick].name = "Tea"
+  plan.items[tall_riser].name = "Table"
   plan.phones[1].name = "Tall"
   plan
 }
@@ -131,8 +131,8 @@ fn touched(part: Int) -> Plan {
     1 => plan.table.width += 1
     2 => plan.camera.tilt += 1
     3 => plan.phones[3].overlays[0].area.left += 1
-    4 => plan.items[6].color = :plum
-    else => plan.turns[3].spots[1].x += 1
+    4 => plan.items[low_riser].color = :plum
+    else => plan.turns[3].spots[tea].x += 1
   }
 
   plan

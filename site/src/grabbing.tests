@@ -2,16 +2,12 @@
 import test_tabs { BrowserTab, css }
 import ./helpers { open_plan, saved_plan }
 import ./rules/plan { Plan }
-import ./rules/samples
+import ./rules/samples { brick, cakes, tall_riser, tea }
 import ./rules/stage { Spot }
 
 with test_tabs
 
 type Pointer = mouse | finger
-
-const tea = 1
-const cakes = 2
-const brick = 4
 
 // Drags 3 cm toward the back from a point of the table, and returns the things that moved. The plan
 // is then put back.
@@ -62,7 +58,11 @@ test "a drag from anywhere on the star moves the featured product alone" {
 test "just beyond the star, a drag moves whatever is there" {
   set_time_limit(360s)
   pointer = each(Pointer.mouse, Pointer.finger)
-  cases: List<(Str, List<Int>)> = [("table", []), ("riser", [cakes, 5]), ("product", [brick])]
+  cases: List<(Str, List<Int>)> = [
+    ("table", []),
+    ("riser", [cakes, tall_riser]),
+    ("product", [brick]),
+  ]
   (under_star, expected) = cases[each(0..3)]
   (plan, featured) = starring(under_star)
   piece = plan.stage(0).pieces[featured]

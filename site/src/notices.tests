@@ -7,7 +7,7 @@ import ./rules/editing { much_edited }
 import ./rules/items { Id }
 import ./rules/moves { position }
 import ./rules/plan { Plan }
-import ./rules/samples
+import ./rules/samples { low_riser }
 import ./rules/show { Show }
 
 with test_tabs
@@ -90,7 +90,7 @@ test "a riser that's made taller takes its product up with no notice" {
 
 test "an opened file says what didn't fit in it, and isn't compared with the plan before" {
   var plan = samples.tea_shop()
-  plan.items[6].size.depth = 20
+  plan.items[low_riser].size.depth = 20
   plan.table.depth = 470
   tab = open_tab("/")
   open_file(tab, json.encode(plan).bytes)

@@ -2,16 +2,10 @@
 import test_tabs { BrowserTab, css, open_tab }
 import ./helpers { enter, notice_texts, saved_plan }
 import ./rules/items { Id }
-import ./rules/samples
+import ./rules/samples { brick, cakes, honey, low_riser, tall_riser }
 import ./rules/stage { Spot }
 
 with test_tabs
-
-const cakes = 2
-const honey = 3
-const brick = 4
-const tall = 5
-const low = 6
 
 // An item's spot and its height above the table, in each turn that has it.
 fn places(tab: BrowserTab, id: Id) -> List<(Int, Int, Int)> {
@@ -29,7 +23,7 @@ test "a riser that a narrower table pushes aside takes its product along, and li
   var expected = samples.tea_shop()
   expected.table.width = 650
   for edit turn in expected.turns {
-    turn.spots[low] = Spot { x: 560, y: 220 }
+    turn.spots[low_riser] = Spot { x: 560, y: 220 }
     turn.spots[honey] = Spot { x: 560, y: 240 }
   }
 
@@ -45,7 +39,7 @@ test "a product that outgrows its place on a riser goes to the nearest one there
   tab = open_tab("/")
   tab.click("Pick Mooncakes")
   enter(tab, "Depth", "11")
-  expect places(tab, tall) == List.filled(4, (400, 350, 0))
+  expect places(tab, tall_riser) == List.filled(4, (400, 350, 0))
   expect places(tab, cakes) == List.filled(3, (400, 370, 120))
   expect tab.texts(css(".turn small"))[3] == "2 moves"
 }
@@ -54,7 +48,7 @@ test "a product that outgrows its riser comes down, and the riser stays" {
   tab = open_tab("/")
   tab.click("Pick Mooncakes")
   enter(tab, "Width", "21")
-  expect places(tab, tall) == List.filled(4, (400, 350, 0))
+  expect places(tab, tall_riser) == List.filled(4, (400, 350, 0))
   expect places(tab, cakes) == List.filled(3, (400, 290, 0))
   expect tab.is_visible("Mooncakes had to move or come off to make room. Check each turn.")
 }

@@ -1,6 +1,6 @@
 import test_tabs { BrowserTab, css, open_tab }
 import ./helpers { drag, drawn_at, enter, headline, open_plan }
-import ./rules/samples
+import ./rules/samples { low_riser, tall_riser }
 
 with test_tabs
 
@@ -185,10 +185,9 @@ test "a product is only left in place while its riser slides beneath it" {
 
 test "when two risers trade places under their products, each product is held" {
   var plan = samples.tea_shop()
-  (tall, low) = (5, 6)
-  plan.items[low].size.height = 120
-  (plan.turns[1].spots[tall], plan.turns[1].spots[low]) =
-    (plan.turns[0].spots[low], plan.turns[0].spots[tall])
+  plan.items[low_riser].size.height = 120
+  (plan.turns[1].spots[tall_riser], plan.turns[1].spots[low_riser]) =
+    (plan.turns[0].spots[low_riser], plan.turns[0].spots[tall_riser])
   tab = open_plan(plan)
   tab.click("Turn 2: Mooncakes")
   expect orders(tab, 2) == [

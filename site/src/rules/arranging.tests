@@ -3,7 +3,7 @@ import ./camera { Camera }
 import ./editing { Edit, apply, ready_to_arrange, with_some_skips }
 import ./helpers { at }
 import ./items { Dimensions }
-import ./samples { bare_table, product, riser, tea_shop }
+import ./samples { bare_table, product, riser, tea, tea_shop }
 import ./show { Show }
 import ./space { Point }
 import ./stage { Spot, Table }
@@ -159,8 +159,8 @@ test "large products get the homes, but not one that never waits" {
 
 test "a pinned product that's off the table stays off, even in its own turn" {
   var plan = tea_shop()
-  plan.items[1].is_pinned = true
-  plan.take_off(0, 1)
+  plan.items[tea].is_pinned = true
+  plan.take_off(0, tea)
   expect Show.of(arranged(plan)).cues[0].verdict is :off_table
 }
 

@@ -1,7 +1,7 @@
 import random
 import ./editing { ready_to_arrange }
 import ./helpers { at }
-import ./samples { bare_table, product, riser, tea_shop }
+import ./samples { bare_table, product, riser, tall_riser, tea_shop }
 import ./slipping { survives_every_slip }
 
 fn featured_spots(plan: Plan) -> List<Spot?> {
@@ -93,8 +93,8 @@ test "a mark on a riser goes where the riser goes, and is no use while that's of
   var plan = tea_shop()
   plan.room_to_spare = 30
   plan.move_turn(3, 0)
-  expect plan.put(1, 5, at(385, 373))
-  plan.take_off(2, 5)
+  expect plan.put(1, tall_riser, at(385, 373))
+  plan.take_off(2, tall_riser)
   spots = featured_spots(plan)
   expect spots[0] == at(400, 350) and spots[1] == at(385, 373) and spots[3] == at(400, 350)
   expect spots[2] == at(400, 270)

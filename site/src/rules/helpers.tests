@@ -2,9 +2,18 @@
 import random
 import ./camera { Camera, Shape }
 import ./items { Dimensions, Item, Label }
+import ./phones { Phone }
 import ./stage { Piece, Spot, Stage, Table }
 
 pub const desk = Table { width: 800, depth: 600 }
+
+// A chosen phone with no overlays, which shows the whole of the stream.
+pub const bare_phone = Phone {
+  name: "Bare",
+  shape: Shape { width: 9, height: 16 },
+  is_chosen: true,
+  overlays: [],
+}
 
 // A 10 cm cube, with a 6 cm label in the middle of its front.
 pub fn cube(name: Str = "Cube") -> Item {

@@ -1,4 +1,4 @@
-import ./samples { tea_shop }
+import ./samples { cakes, tall_riser, tea_shop }
 
 // The sample's first few items, once they've been given these names and told apart.
 fn mended(names: [Text]) -> List<Text> {
@@ -31,8 +31,8 @@ test "nothing is left blank, or named like the table" {
 
 test "only names change, and only once" (names: (Text, Text, Text)) {
   var plan = tea_shop()
-  plan.items[2].name = names.0
-  plan.items[5].name = names.1
+  plan.items[cakes].name = names.0
+  plan.items[tall_riser].name = names.1
   plan.phones[0].name = names.2
   var clear = with_clear_names(plan)
   expect with_clear_names(clear) == clear

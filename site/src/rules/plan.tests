@@ -1,6 +1,6 @@
 import json
 import ./helpers { at, cube, riser }
-import ./samples { bare_table, tea_shop }
+import ./samples { bare_table, brick, cakes, honey, tall_riser, tea, tea_shop }
 
 // Two cubes, of which the first is featured.
 fn pair() -> Plan {
@@ -47,15 +47,15 @@ test "a turn that has lost its product gives way to the next one that's added" {
 test "adding a turn keeps an opening turn that features nothing" {
   var plan = tea_shop()
   plan.turns[0].featured = none
-  plan.add_turn(2)
-  expect plan.turns.map(turn => turn.featured) == [none, 2, 3, 4, 2]
+  plan.add_turn(cakes)
+  expect plan.turns.map(turn => turn.featured) == [none, cakes, honey, brick, cakes]
 }
 
 test "a turn that's added after a skipped one is laid out from it, and isn't skipped" {
   var plan = tea_shop(), whole = tea_shop()
   plan.set_skipped(3, true)
-  plan.add_turn(3)
-  whole.add_turn(3)
+  plan.add_turn(honey)
+  whole.add_turn(honey)
   expect plan.turns[4] == whole.turns[4] and not plan.turns[4].is_skipped
 }
 
@@ -78,8 +78,8 @@ test "a plan reads back, and one that makes no sense is refused" {
   text = json.encode(tea_shop())
   expect json.try_decode<Plan>(text) == tea_shop()
   for (good, bad) in [
-    (`"featured":1`, `"featured":5`),
-    (`"featured":1`, `"featured":77`),
+    ("\"featured\":{tea}", "\"featured\":{tall_riser}"),
+    ("\"featured\":{tea}", `"featured":77`),
     (`"id":2`, `"id":1`),
     (`"lens":26`, `"lens":0`),
     (`"lift":30`, `"lift":300`),

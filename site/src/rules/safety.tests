@@ -1,16 +1,11 @@
 import random
-import ./camera { Shape }
 import ./editing { much_edited }
-import ./helpers { at, cube, riser, stage_of }
+import ./helpers { at, bare_phone, cube, riser, stage_of }
 import ./items { Dimensions, Label }
 import ./phones { Overlay }
 import ./screen { Area }
 import ./show { Show }
 import ./slipping { survives_every_slip }
-
-fn bare_phone() -> Phone {
-  Phone { ..Phone("Bare", Shape { width: 9, height: 16 }), overlays: [] }
-}
 
 test "a spot is safe exactly when the product survives every slip" {
   set_time_limit(120s)
@@ -62,7 +57,7 @@ test "a product that fills its riser is safe, since it needn't fit after a slip"
     area: Area { left: 0, top: 500, right: 1000, bottom: 1000 },
   }
 
-  phone = Phone { ..bare_phone(), overlays: [comments] }
+  phone = Phone { ..bare_phone, overlays: [comments] }
   plinth = riser().resized(Dimensions { width: 100, depth: 100, height: 80 })
   expect is_safe(stage_of([(plinth, at(400, 200)), (cube(), at(400, 200))]), 1, level, [phone], 30)
   expect not is_safe(stage_of([(cube(), at(400, 200))]), 0, level, [phone], 0)
@@ -71,7 +66,7 @@ test "a product that fills its riser is safe, since it needn't fit after a slip"
 test "a short slip can fail where the longest ones pass" {
   steep = Camera { height: 600, distance: 100, tilt: 70, lens: 50 }
   line = Overlay { kind: :buttons, area: Area { left: 0, top: 470, right: 1000, bottom: 471 } }
-  outlook = Outlook(stage_of([]), steep, [Phone { ..bare_phone(), overlays: [line] }])
+  outlook = Outlook(stage_of([]), steep, [Phone { ..bare_phone, overlays: [line] }])
   item = cube().relabeled(Label { width: 10, height: 10, lift: 0 })
   for y in [87, 117, 147] { expect outlook.suits(Piece { item, spot: at(400, y) }, 2) }
   expect not outlook.suits(Piece { item, spot: at(400, 117) }, 30)

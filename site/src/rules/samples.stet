@@ -40,18 +40,25 @@ pub fn riser(name: Str, width: Int, depth: Int, height: Int) -> Item {
   Item { name, size: Dimensions { width, depth, height }, color: :wood, kind: :riser }
 }
 
+// The ids of the things in `tea_shop`.
+pub const tea = 1
+pub const cakes = 2
+pub const honey = 3
+pub const brick = 4
+pub const tall_riser = 5
+pub const low_riser = 6
+
 // Two of its turns have a fault, so that there's something to mend.
 pub fn tea_shop() -> Plan {
-  (tea, cakes, honey, brick, tall, low) = (1, 2, 3, 4, 5, 6)
   items = [
     (tea, product("Jasmine tea", :jade, 90, 90, 150)),
     (cakes, product("Mooncakes", :crimson, 150, 60, 150)),
     (honey, product("Wild honey", :amber, 80, 80, 100)),
     (brick, product("Pu'er brick", :indigo, 110, 40, 180)),
-    (tall, riser("Tall riser", 200, 130, 120)),
-    (low, riser("Low riser", 180, 130, 60)),
+    (tall_riser, riser("Tall riser", 200, 130, 120)),
+    (low_riser, riser("Low riser", 180, 130, 60)),
   ]
-  risers = [(tall, 400, 350), (low, 600, 300)]
+  risers = [(tall_riser, 400, 350), (low_riser, 600, 300)]
   Plan {
     ..bare_table(),
     title: "Mid-Autumn tea sale",

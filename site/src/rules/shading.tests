@@ -1,6 +1,8 @@
 import random
 import ./camera { Shape }
-import ./helpers { aimed_camera, any_camera, at, crowded_stage, cube, desk, photograph, stage_of }
+import ./helpers {
+  aimed_camera, any_camera, at, bare_phone, crowded_stage, cube, desk, photograph, stage_of,
+}
 
 fn has(runs: [Run], x: F64) -> Bool { runs.any(run => run.from < x < run.to) }
 
@@ -75,17 +77,10 @@ test "the shading agrees with a plain camera that looks at one point at a time" 
 }
 
 test "the visible share leaves out what a product stands on and hides" {
-  bare = Phone {
-    name: "Bare",
-    shape: Shape { width: 9, height: 16 },
-    is_chosen: true,
-    overlays: [],
-  }
-
   wide = Camera { height: 100, distance: 1000, tilt: 0, lens: 13 }
-  expect visible_percent(shade(Stage(desk), wide, [bare]), 800) == 100
+  expect visible_percent(shade(Stage(desk), wide, [bare_phone]), 800) == 100
 
   // The shadow widens from 100 to 160 mm over 600, which is 16% of 800 by 600.
-  expect visible_percent(shade(stage_of([(cube(), at(400, 0))]), wide, [bare]), 800) == 84
+  expect visible_percent(shade(stage_of([(cube(), at(400, 0))]), wide, [bare_phone]), 800) == 84
   expect visible_percent(shade(Stage(desk), wide, []), 800) == 0
 }

@@ -1,6 +1,8 @@
 import random
 import ./camera { Shape }
-import ./helpers { aimed_camera, any_camera, at, crowded_stage, cube, photograph, riser, stage_of }
+import ./helpers {
+  aimed_camera, any_camera, at, bare_phone, crowded_stage, cube, photograph, riser, stage_of,
+}
 import ./items { Dimensions, Item, Label }
 import ./phones { Overlay }
 import ./screen { Area }
@@ -10,15 +12,8 @@ import ./stage { Piece, Table }
 // that it's below the camera. So the cube's covers 520 to 580 down.
 const level = Camera { height: 100, distance: 1000, tilt: 0, lens: 36 }
 
-const bare = Phone {
-  name: "Bare",
-  shape: Shape { width: 9, height: 16 },
-  is_chosen: true,
-  overlays: [],
-}
-
 fn with_overlay(area: Area) -> Phone {
-  Phone { ..bare, overlays: [Overlay { kind: :comments, area }] }
+  Phone { ..bare_phone, overlays: [Overlay { kind: :comments, area }] }
 }
 
 const chatty = with_overlay(Area { left: 0, top: 560, right: 1000, bottom: 1000 })
@@ -26,12 +21,12 @@ const chatty = with_overlay(Area { left: 0, top: 560, right: 1000, bottom: 1000 
 test "one chosen phone is enough to fail a product, and one that isn't chosen doesn't count" {
   stage = stage_of([(cube(), at(400, 0))])
   trouble = Trouble { phone: 1, is_cropped: false, overlays: [0] }
-  expect judge(stage, 0, level, [bare, chatty, bare]) == :covered([], [trouble])
-  expect judge(stage, 0, level, [bare, Phone { ..chatty, is_chosen: false }]) == :clear
+  expect judge(stage, 0, level, [bare_phone, chatty, bare_phone]) == :covered([], [trouble])
+  expect judge(stage, 0, level, [bare_phone, Phone { ..chatty, is_chosen: false }]) == :clear
 }
 
 test "each phone has its own verdict, but an item that hides the label fails it on all of them" {
-  phones = [bare, chatty, bare]
+  phones = [bare_phone, chatty, bare_phone]
   alone = judge(stage_of([(cube(), at(400, 0))]), 0, level, phones)
   expect [0, 1, 2].map(phone => alone.on_phone(phone) is :clear) == [true, false, true]
   behind = judge(stage_of([(cube(), at(400, 300)), (cube(), at(400, 0))]), 0, level, phones)
@@ -41,8 +36,8 @@ test "each phone has its own verdict, but an item that hides the label fails it 
 test "nothing passes with no phone chosen, or while it's off the table" {
   stage = stage_of([(cube(), at(400, 0))])
   expect judge(stage, 0, level, []) == :no_phones
-  expect judge(stage, 0, level, [Phone { ..bare, is_chosen: false }]) == :no_phones
-  expect judge(stage, 7, level, [bare]) == :off_table
+  expect judge(stage, 0, level, [Phone { ..bare_phone, is_chosen: false }]) == :no_phones
+  expect judge(stage, 7, level, [bare_phone]) == :off_table
 }
 
 test "a riser lifts a label out of the comments" {
@@ -54,13 +49,13 @@ test "a riser lifts a label out of the comments" {
 
 test "the nearer of two products hides the farther one" {
   stage = stage_of([(cube(), at(400, 300)), (cube(), at(400, 0))])
-  expect judge(stage, 0, level, [bare]) == :covered([1], [])
-  expect judge(stage, 1, level, [bare]) == :clear
+  expect judge(stage, 0, level, [bare_phone]) == :covered([1], [])
+  expect judge(stage, 1, level, [bare_phone]) == :clear
 }
 
 test "a product's own riser hides its label from a low camera" {
   stage = stage_of([(cube(), at(400, 100)), (riser(500), at(400, 0))])
-  expect judge(stage, 0, Camera { ..level, lens: 20 }, [bare]) == :covered([1], [])
+  expect judge(stage, 0, Camera { ..level, lens: 20 }, [bare_phone]) == :covered([1], [])
 }
 
 // Whether some row of the cube's label overlaps the area, once that has grown by `margin`.
