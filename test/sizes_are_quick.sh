@@ -1,7 +1,8 @@
 #!/bin/sh
-# No change of size may hold the built page for five seconds, in any show of site/src/long.tests.
+# No change of size may hold the built page for five seconds, in any show of
+# site/src/resize_long_show.tests.
 set -e
-report=$(stet profile site/src/long.tests 2>&1) || { echo "$report"; exit 1; }
+report=$(stet profile site/src/resize_long_show.tests 2>&1) || { echo "$report"; exit 1; }
 
 # A step's line has the milliseconds for scripts, layout and painting, and then the step.
 echo "$report" | awk '

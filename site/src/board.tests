@@ -134,7 +134,7 @@ test "the outer part of a star drags its product, and not the riser under it" {
   expect drawn_at(tab, "Mooncakes") == (400, 410) and drawn_at(tab, "Tall riser") == (400, 350)
 }
 
-test "so it does over the bare table" {
+test "the outer part of a star drags its product over the bare table" {
   tab = open_tab("/")
   drag(tab, (381, 206), (381, 236))
   expect drawn_at(tab, "Jasmine tea") == (330, 140)

@@ -20,7 +20,7 @@ test "a product that a new size drops from its riser is named" {
   expect tab.is_visible("Wild honey went onto or off a riser. Check each turn.")
 }
 
-test "so is one that has outgrown its riser" {
+test "a product that has outgrown its riser is named" {
   tab = open_tab("/")
   tab.click("Pick Mooncakes")
   enter(tab, "Width", "21")

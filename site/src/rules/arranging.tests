@@ -8,7 +8,8 @@ import ./show { Show }
 import ./space { Point }
 import ./stage { Spot, Table }
 
-// The checks here are written from the ticket's words, and share nothing with the search for homes.
+// The checks here are written from "Arranging the show" in README.md, and share nothing with the
+// search for homes.
 
 fn has_every_corner_aside(piece: Piece, plan: Plan) -> Bool {
   plan.phones.filter(phone => phone.is_chosen).all(phone => {

@@ -39,6 +39,6 @@ test "every lens at every tilt matches a pinhole camera, to 0.3% of the screen" 
   }
 }
 
-test "so does any camera, on any shape of phone" (camera: Camera, shape: Shape) {
+test "any camera matches a pinhole camera, on any shape of phone" (camera: Camera, shape: Shape) {
   expect worst_error(camera, shape) < 3.0
 }

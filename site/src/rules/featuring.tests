@@ -28,7 +28,7 @@ fn is_better(a: Spot, b: Spot, width: Int) -> Bool {
   if a.y != b.y { a.y < b.y } else { a.x < b.x }
 }
 
-// The ticket's four steps, done slowly.
+// The four steps under "Arranging the show" in README.md, done slowly.
 fn model_spot(plan: Plan, others: Stage, item: Item, own: Spot?, tapes: [Tape]) -> Spot? {
   var spots = List<Spot>()
   if own is some(spot) { spots.push(spot) }

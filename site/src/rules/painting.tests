@@ -22,7 +22,7 @@ test "a crowded table can always be painted, with everything once" {
   expect painted.map(solid => solid.id).sorted() == stage.pieces.keys().sorted()
 }
 
-test "so it can from wherever the camera may be" (camera: Camera, seed: u64) {
+test "a crowded table can be painted from wherever the camera may be" (camera: Camera, seed: u64) {
   var rng = random.new(seed)
   stage = crowded_stage(edit rng)
   expect back_to_front(stage, camera.eye(desk.width)).size == stage.pieces.size

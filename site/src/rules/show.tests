@@ -51,7 +51,7 @@ test "a crew that follows the move lists from a bare table sets every turn" (edi
   follow_words(plan)
 }
 
-test "so it does after long editing, which brings up every kind of sentence" {
+test "a crew sets every turn after long editing, which brings up every kind of sentence" {
   var rng = random.new(each(0..4)), sentences = List<Text>()
   for _ in 0..100 {
     plan = much_edited(edit rng)

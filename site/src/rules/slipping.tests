@@ -1,4 +1,5 @@
-// A slow, plain model of a safe spot, from the ticket's words. It tries each slip in turn.
+// A slow, plain model of a safe spot, from "Room to spare" in README.md. It tries each slip in
+// turn.
 import ./hiding { hides }
 import ./plan { Plan }
 import ./screen { covers, is_in_frame }

@@ -120,7 +120,7 @@ test "overlays and edges agree with a plain pinhole camera" {
   expect_a_mix(troubles)
 }
 
-test "they agree with it for every lens and tilt that the page allows" {
+test "overlays and edges agree with a pinhole camera for every lens and tilt that the page allows" {
   var rng = random.new(each(0..20)), troubles = List<Trouble>(), extreme = List<Trouble>()
   for _ in 0..300 {
     y = rng.below(500)

@@ -1,4 +1,4 @@
-// Thirty products in thirty turns. `stet profile` on this file times each step.
+// Arranging thirty products in thirty turns. `stet profile` on this file times each step.
 import test_tabs { css }
 import ./helpers { notice_texts, open_plan, skipping }
 import ./rules/camera { Camera }
