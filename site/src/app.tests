@@ -1,4 +1,5 @@
 import test_tabs { css, open_tab }
+import ./helpers { drawn_at, enter }
 
 with test_tabs
 
@@ -37,4 +38,23 @@ test "nothing that's clicked or typed at random makes the page panic" {
   tab = open_tab("/")
   tab.click(each("Table", "Phones", "Run sheet"))
   tab.run_random_steps(60)
+}
+
+test "Undo goes back exactly 200 steps" {
+  set_time_limit(360s)
+  tab = open_tab("/")
+  enter(tab, "Lens", "30")
+  tab.focus("Jasmine tea on the table")
+  for _ in 0..100 {
+    tab.press("right")
+    tab.press("left")
+  }
+
+  for _ in 0..200 {
+    expect tab.is_enabled("Undo")
+    tab.click("Undo")
+  }
+
+  expect tab.is_disabled("Undo")
+  expect drawn_at(tab, "Jasmine tea") == (330, 110) and tab.value("Lens") == "30"
 }

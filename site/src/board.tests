@@ -1,5 +1,5 @@
 import test_tabs { css, open_blank_tab, open_tab }
-import ./helpers { drag, drawn_at, headline, hold, point_on_table }
+import ./helpers { drag, drawn_at, enter, headline, hold, point_on_table }
 
 with test_tabs
 
@@ -138,4 +138,20 @@ test "the outer part of a star drags its product over the bare table" {
   tab = open_tab("/")
   drag(tab, (381, 206), (381, 236))
   expect drawn_at(tab, "Jasmine tea") == (330, 140)
+}
+
+test "a product that's dragged where no mark is near keeps to half centimeters" {
+  tab = open_tab("/")
+  drag(tab, (330, 150), (394, 150))
+  expect drawn_at(tab, "Jasmine tea") == (395, 110)
+}
+
+test "tape that a product stands over isn't drawn on the table, but is still on the sheet" {
+  tab = open_tab("/")
+  expect tab.texts(css(".board .tape text")).join("") == "ABCDEFGH"
+  enter(tab, "From left", "17")
+  enter(tab, "From front", "22")
+  expect tab.texts(css(".board .tape text")).join("") == "ABCDEFH"
+  tab.click("Run sheet")
+  expect tab.texts(css(".mark-map .tape text")).has("G") and tab.texts(css(".tags b")).has("G")
 }

@@ -1,7 +1,9 @@
 // The keys for Undo and Redo, while a field has the focus. These need Chromium, which has an undo
 // of its own for text.
 import test_tabs { BrowserTab, css, role }
-import ./helpers { another, enter, field_labels, open_in_chromium, open_plan, saved_plan }
+import ./helpers {
+  another, choose_new, enter, field_labels, open_in_chromium, open_plan, sample_choice, saved_plan,
+}
 import ./rules/plan { Plan }
 import ./rules/samples
 
@@ -150,4 +152,20 @@ test "the keys work on a slider and a checkbox too" {
   tab.click("Pinned")
   tab.press("ctrl+z")
   expect not tab.is_checked("Pinned") and tab.is_disabled("Undo")
+}
+
+test "Ctrl+Z doesn't reach the plan while a dialog is open" {
+  tab = open_in_chromium()
+  enter(tab, "Lens", "30")
+  choose_new(tab, sample_choice)
+  tab.press("ctrl+z")
+  tab.click("Cancel")
+  expect tab.value("Lens") == "30"
+
+  tab.click(role(:tab, "Phones"))
+  tab.click("Add a shape")
+  tab.press_in("Phone's name", "ctrl+z")
+  tab.click("Cancel")
+  tab.click(role(:tab, "Table"))
+  expect tab.value("Lens") == "30"
 }

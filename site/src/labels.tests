@@ -84,3 +84,11 @@ test "a visit to a label's field settles nothing, and nor does typing that's und
   enter(tab, "Width", "9")
   expect label(tab) == "7.2 by 6, 3 up"
 }
+
+test "a taller label slides down to fit, and stays there when its box grows" {
+  tab = open_tab("/")
+  enter(tab, "Label height", "14")
+  expect label(tab) == "7.2 by 14, 1 up"
+  enter(tab, "Height", "20")
+  expect label(tab) == "7.2 by 14, 1 up"
+}

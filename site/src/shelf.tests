@@ -1,4 +1,4 @@
-import test_tabs { css, open_tab }
+import test_tabs { BrowserTab, css, open_tab }
 import ./helpers { drag, drawn_at, enter, headline, reasons }
 
 with test_tabs
@@ -131,4 +131,27 @@ test "a product that's kept in place for every turn drops out of the later move 
   expect tab.texts(css(".turn small")) == ["6 moves", "0 moves", "1 move", "2 moves"]
   tab.click("Turn 4: Pu'er brick")
   expect drawn_at(tab, "Jasmine tea") == (340, 110)
+}
+
+test "a riser doesn't go under a product that its own load would run into" {
+  tab = open_tab("/")
+  tab.click("Pick Tall riser")
+  enter(tab, "From front", "10")
+  expect drawn_at(tab, "Tall riser") == (475, 100) and drawn_at(tab, "Mooncakes") == (475, 130)
+  expect drawn_at(tab, "Jasmine tea") == (330, 110)
+  expect tab.texts(css(".moves li")).has("Put Jasmine tea at A.")
+}
+
+fn color(tab: BrowserTab) -> Text { tab.name_of(css(`.swatches [aria-pressed="true"]`)) }
+
+test "a new product takes the first of the least used colors, and a swatch changes it" {
+  tab = open_tab("/")
+  tab.click("Add a product")
+  expect color(tab) == "rose"
+  tab.click("Add a product")
+  expect color(tab) == "teal"
+  tab.click("plum")
+  expect color(tab) == "plum"
+  tab.click("Add a product")
+  expect color(tab) == "teal"
 }
