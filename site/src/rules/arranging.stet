@@ -3,9 +3,9 @@ import ./featuring { feature_each, has_a_safe_choice, is_well_featured, takes_a_
 import ./homes { a_home_hides_no_label, are_homes, find_homes, is_out_of_shot }
 import ./items { Id }
 import ./moves { position }
-import ./placing { fits, is_set_from }
 import ./plan { Plan, Turn }
 import ./safety { Room, is_safe_among, is_slip_of, stands_safely }
+import ./setting { fits, is_set_from }
 import ./space { Face }
 import ./stage { Piece, Stage, have_the_same_fixed_things }
 import ./verdict { is_hidden_by, label_of, passes }

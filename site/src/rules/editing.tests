@@ -3,10 +3,10 @@ import random
 import ./helpers { any_camera, at, cube, riser }
 import ./items { Dimensions, Id, Item }
 import ./naming { unused_name }
-import ./placing { stepped }
 import ./plan { Plan }
 import ./samples { tea_shop }
 import ./stage { Table }
+import ./steering { stepped }
 
 pub type Few = Int where 0 <= it <= 7
 

@@ -1,7 +1,7 @@
 // The first half of arranging a show, which finds a spot for each turn's featured product.
+import ./grid { is_at_whole_centimeters, whole_centimeters }
 import ./items { Id, Item }
 import ./marks { Mark, mark_under }
-import ./placing { is_at_whole_centimeters, whole_centimeters }
 import ./plan { Plan }
 import ./safety { Outlook, Room, is_safe_among, safe_among_the_rest, stands_safely }
 import ./stage { Piece, Spot, Stage, Table, have_the_same_fixed_things }

@@ -1,7 +1,7 @@
 // The second half of arranging a show, which finds each waiting product a home out of the picture.
 import ./camera { Projection, screen_middle }
+import ./grid { is_at_whole_centimeters, whole_centimeters }
 import ./items { Id, Item }
-import ./placing { is_at_whole_centimeters, whole_centimeters }
 import ./plan { Plan }
 import ./screen { is_on_screen, is_partly_off_screen }
 import ./space { Block, Face, FinePoint, Point, on_the_way }

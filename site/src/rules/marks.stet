@@ -35,6 +35,14 @@ pub fn Mark.spot_on(self, stage: Stage) -> Spot? {
   Spot { x: riser.left() + @x, y: riser.front() + @y }
 }
 
+// Whether this is a mark on the table whose tape, which lies just in front of it, is under a thing.
+pub fn Mark.is_stood_over(self, stage: Stage) -> Bool {
+  @riser is none
+    and stage.pieces.any(
+      (_, it) => it.left() <= @x <= it.right() and it.front() <= @y - 1 <= it.back()
+    )
+}
+
 // The tape that's drawn on the table is where its item is drawn.
 pub proof fn a_mark_is_drawn_under_its_item(piece: Piece, stage: Stage) {
   claim if mark_under(piece, stage).spot_on(stage) returns drawn { drawn == piece.spot }

@@ -3,9 +3,10 @@ import json { Json }
 import ./camera { Camera }
 import ./items { Id, Item }
 import ./phones { Phone }
-import ./placing { fits, is_set_from, place, set_table }
+import ./placing { place }
 import ./refitting { refitted }
 import ./safety { Room }
+import ./setting { fits, is_set_from, set_table }
 import ./stage { Spot, Stage, Table }
 
 // An item that has no spot is off the table for this turn. A skipped turn is left out of the show,

@@ -3,9 +3,9 @@ import ./items { Id }
 import ./marks { Mark, are_all_different, lettered, mark_under, marks_for }
 import ./moves { Move, are_the_changes, moves_between, position }
 import ./ordering { Routine, can_be_followed, routine_for }
-import ./placing { is_set_from, set_table }
 import ./plan { Plan }
 import ./safety { is_safe, stands_safely }
+import ./setting { is_set_from, set_table }
 import ./stage { Stage }
 import ./verdict { Verdict, judge, passes }
 

@@ -1,7 +1,7 @@
 // The table from above, where things are dragged.
 import ../rules/items { Id }
-import ../rules/placing
 import ../rules/stage { Spot }
+import ../rules/steering
 import ../studio
 import ./fields { finish_typing }
 import ./interruptions { Interruptions }
@@ -60,7 +60,7 @@ pub view Board() {
     if not held.has_moved and dx.abs() + dy.abs() < pixels(4.0) { return }
 
     wish =
-      placing.snapped(Spot { x: held.from.x + dx, y: held.from.y + dy }, held.marks, pixels(9.0))
+      steering.snapped(Spot { x: held.from.x + dx, y: held.from.y + dy }, held.marks, pixels(9.0))
     turn = studio.turn
     studio.preview(plan => _ = plan.put(turn, held.id, wish))
     @grip = Grip { ..held, has_moved: true }

@@ -1,7 +1,7 @@
 // What's on the table in this turn. Each piece can take the focus, and be moved with the keys.
 import browser
 import ../rules/items { Id }
-import ../rules/placing
+import ../rules/steering
 import ../studio
 import ./tabletop { Footprint, Tape, Thing }
 
@@ -48,8 +48,7 @@ pub view Marks(pen: F64) {
 
   for mark, letter in studio.show.marks key letter {
     spot = mark.spot_on(stage) else continue
-    // Tape on the table can't be seen while something stands on it.
-    if mark.riser is none and placing.is_covered(stage, spot.x, spot.y - 1) { continue }
+    if mark.is_stood_over(stage) { continue }
     <Tape letter={letter} spot={spot} depth={stage.table.depth} pen={pen}/>
   }
 }
@@ -88,7 +87,7 @@ fn press(id: Id, event: KeyEvent) {
 }
 
 fn nudge(id: Id, dx: Int, dy: Int) {
-  after = placing.stepped(studio.cue.stage, id, dx, dy) else return
+  after = steering.stepped(studio.cue.stage, id, dx, dy) else return
   turn = studio.turn
   studio.change(plan => plan.set_stage(turn, after))
 }
