@@ -1,13 +1,13 @@
 // Finds the free spot that's nearest to a wish. A new size can need this for each thing in each
 // turn.
 import ./items { Dimensions, Item }
+import ./snug { first_in_tie }
 import ./stage { Piece, Spot, Stage, can_share, gap_squared }
 import ./zones { Zone }
 
 // Where a thing may stand: wherever it fits, only where the table is bare, or only on one riser.
 pub type Ground = any | bare | on(Piece)
 
-// A tie goes to the spot that's earlier in `snug_lines`.
 pub fn nearest_spot(stage: Stage, item: Item, wish: Spot, ground: Ground) -> Spot? {
   proved require if ground is :on(riser) {
     stage.table.holds(riser) and riser.item.is_riser() and not item.is_riser()
@@ -30,8 +30,7 @@ pub fn nearest_spot(stage: Stage, item: Item, wish: Spot, ground: Ground) -> Spo
     zone.is_free(spot, taken) == ground.suits(Piece { item, spot }, stage)
   }
 
-  (xs, ys) = snug_lines(stage, item, wish)
-  zone.nearest_outside(taken, wish).min_by(spot => (rank(spot.x, xs), rank(spot.y, ys)))
+  first_in_tie(zone.nearest_outside(taken, wish), stage, item, wish)
 }
 
 // The spots at which something would be in the item's way.
@@ -75,25 +74,6 @@ fn around(piece: Piece, item: Item) -> Zone {
 fn overlapping(piece: Piece, item: Item) -> Zone {
   (x, y) = (item.size.width - 1, item.size.depth - 1)
   within(item, piece.left() - x, piece.right() + x, piece.front() - y, piece.back() + y)
-}
-
-// A spot is snug if it's either in line with `wish` or tight against an edge, both across and
-// along. These are the x and the y of all such spots.
-pub fn snug_lines(stage: Stage, item: Item, wish: Spot) -> (List<Int>, List<Int>) {
-  var across: List<Int> = [0, stage.table.width], along: List<Int> = [0, stage.table.depth]
-  for _, piece in stage.pieces {
-    across.extend([piece.left(), piece.right()])
-    along.extend([piece.front(), piece.back()])
-  }
-
-  half = item.size.width / 2
-  xs = across.flat_map(edge => [edge + half, edge + half - item.size.width]) + [wish.x]
-  ys = along.flat_map(edge => [edge, edge - item.size.depth]) + [wish.y]
-  (xs, ys)
-}
-
-fn rank(line: Int, lines: [Int]) -> Int {
-  lines.find(line) else panic("the nearest free spot is snug")
 }
 
 // The rest of this file is for the claims.

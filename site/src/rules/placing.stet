@@ -1,8 +1,8 @@
 // Puts one item on the table, either on a given spot or as near to it as there's room.
-import ./grid { crossings }
 import ./items { Id, Item }
-import ./nearest { nearest_spot, snug_lines }
-import ./stage { Piece, Spot, Stage, gap_squared }
+import ./nearest { nearest_spot }
+import ./snug { snug_spots }
+import ./stage { Piece, Spot, Stage }
 
 // Puts an item as near to `wish` as it can go. It's none if there's no room anywhere.
 pub fn place(stage: Stage, id: Id, item: Item, wish: Spot) -> Stage? {
@@ -10,12 +10,18 @@ pub fn place(stage: Stage, id: Id, item: Item, wish: Spot) -> Stage? {
   claim if result is some(after) { is_only_change(stage, after, id, item) }
 
   if put(stage, id, item, wish) is some(after) { return after }
-  rest = obstacles(stage, id)
-  if put(stage, id, item, try nearest_spot(rest, item, wish, :any)) is some(after) { return after }
+  if stage.pieces.has(id) { return slid_near(stage, id, item, wish) }
+  put(stage, id, item, try nearest_spot(stage, item, wish, :any))
+}
 
-  // The riser would fit there, but its load would run into a product that it went under.
+// Slides a piece to the first snug spot at which its load fits too. That's the nearest free spot,
+// which is quick to find, unless it's a riser that would go under a product and run its load into
+// that. Only then are the other spots listed.
+fn slid_near(stage: Stage, id: Id, item: Item, wish: Spot) -> Stage? {
+  rest = obstacles(stage, id)
+  if stage.slid(id, try nearest_spot(rest, item, wish, :any)) is some(after) { return after }
   for spot in snug_spots(rest, item, wish) {
-    if put(stage, id, item, spot) is some(after) { return after }
+    if stage.slid(id, spot) is some(after) { return after }
   }
 
   none
@@ -60,12 +66,4 @@ fn obstacles(stage: Stage, id: Id) -> Stage {
   }
 
   rest
-}
-
-// Every snug spot that's free, nearest first. It's too slow to do for each thing in each turn.
-fn snug_spots(stage: Stage, item: Item, wish: Spot) -> List<Spot> {
-  (xs, ys) = snug_lines(stage, item, wish)
-  crossings(xs, ys)
-    .filter(spot => stage.has_room_for(Piece { item, spot }))
-    .sorted_by(spot => gap_squared(spot, wish))
 }

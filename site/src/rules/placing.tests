@@ -1,6 +1,7 @@
 import random
 import ./helpers { at, cube, desk, riser, stage_of }
 import ./items { Dimensions }
+import ./stage { gap_squared }
 
 fn landing(stage: Stage, wish: Spot) -> Spot? { place(stage, 9, cube(), wish)?.pieces[9].spot }
 
