@@ -2,26 +2,46 @@
 import json { Json }
 import ./space { FinePoint, Point }
 
-pub type Height = Int where 50 <= it <= 1500, "must be 5 to 150 cm"
-pub type Distance = Int where 100 <= it <= 2500, "must be 10 to 250 cm"
-pub type Tilt = Int where 0 <= it <= 70, "must be 0 to 70 degrees"
-pub type Lens = Int where 13 <= it <= 120, "must be 13 to 120 mm"
+// A tilt is in degrees, and the rest are in millimeters.
+pub const min_height = 50
+pub const max_height = 1500
+pub type Height = Int where min_height <= it <= max_height
+
+pub const min_distance = 100
+pub const max_distance = 2500
+pub type Distance = Int where min_distance <= it <= max_distance
+
+pub const min_tilt = 0
+pub const max_tilt = 70
+pub type Tilt = Int where min_tilt <= it <= max_tilt
+
+pub const min_lens = 13
+pub const max_lens = 120
+pub type Lens = Int where min_lens <= it <= max_lens
 
 // The camera stands in line with the middle of the table. Its height is above the tabletop, its
 // distance is from the front edge, its tilt is downward, and its lens is a 35 mm equivalent.
 pub data Camera is Json { height: Height, distance: Distance, tilt: Tilt, lens: Lens }
 
-pub type Side = Int where 1 <= it <= 9999
+pub const min_side = 1
+pub const max_side = 9999
+pub type Side = Int where min_side <= it <= max_side
 
 // The proportions of a screen, such as its size in pixels. It's upright or square.
-pub data Shape is Json { width: Side, height: Side }
-  where width <= height <= 3 * width, "must be 1 to 3 times as tall as it's wide"
+pub data Shape is Json { width: Side, height: Side } where is_phone_shaped(width, height)
+
+pub const max_tallness = 3
+
+pub fn is_phone_shaped(width: Side, height: Side) -> Bool {
+  width <= height <= max_tallness * width
+}
 
 pub fn Shape.ratio(self) -> F64 { F64(@width) / F64(@height) }
 
 // Places on a screen are in thousandths of its width and height, from its top left corner.
 pub const screen_size = 1000
-pub const screen_middle = 500
+pub const screen_middle = screen_size / 2
+pub const screen_percent = screen_size / 100
 
 // The stream is an upright 9:16 picture, whose height matches the long side of 35 mm film.
 const film_height = 36.0

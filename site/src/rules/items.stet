@@ -2,8 +2,11 @@
 import json { Json }
 
 pub type Id = Int
-pub type Length = Int where 10 <= it <= 600, "must be 1 to 60 cm"
-pub type Lift = Int where 0 <= it <= 590, "must be 0 to 59 cm"
+
+pub const min_length = 10
+pub const max_length = 600
+pub type Length = Int where min_length <= it <= max_length
+pub type Lift = Int where 0 <= it <= max_length - min_length
 
 pub data Dimensions is Json { width: Length, depth: Length, height: Length }
 

@@ -1,5 +1,6 @@
 import json
 import ./helpers { at, cube, riser }
+import ./items { Dimensions, Label }
 import ./samples { bare_table, brick, cakes, honey, tall_riser, tea, tea_shop }
 
 // Two cubes, of which the first is featured.
@@ -86,5 +87,28 @@ test "a plan reads back, and one that makes no sense is refused" {
     (`"is_pinned":false`, `"full_label":{"width":600,"height":10,"lift":0}`),
   ] {
     expect text.contains(good) and json.try_decode<Plan>(text.replace(good, bad)) is none
+  }
+}
+
+test "a saved measurement is read up to its limits, and no further" {
+  var plan = tea_shop()
+  plan.items[tea] = plan.items[tea].resized(Dimensions { width: 90, depth: 90, height: 600 })
+    .relabeled(Label { width: 72, height: 10, lift: 77 })
+  text = json.encode(plan)
+  for (field, saved, low, high) in [
+    ("height", 360, 50, 1500),
+    ("distance", 400, 100, 2500),
+    ("tilt", 20, 0, 70),
+    ("lens", 26, 13, 120),
+    ("depth", 550, 300, 2400),
+    ("depth", 90, 10, 600),
+    ("lift", 77, 0, 590),
+    ("room_to_spare", 10, 0, 30),
+    ("height", 852, 393, 3 * 393),
+  ] {
+    for amount in [low - 1, low, high, high + 1] {
+      changed = text.replace("\"{field}\":{saved}", "\"{field}\":{amount}")
+      expect (json.try_decode<Plan>(changed) is not none) == (low <= amount <= high)
+    }
   }
 }

@@ -8,7 +8,10 @@ import ./space { Block, Face, FinePoint }
 import ./stage { Piece, Stage }
 import ./verdict { is_clear_on, is_hidden_by, is_in_sight, label_of, passes }
 
-pub type Room = Int where 0 <= it <= 30, "must be 0 to 3 cm"
+// The room to spare, in millimeters.
+pub const min_room = 0
+pub const max_room = 30
+pub type Room = Int where min_room <= it <= max_room
 
 // Whether the featured product is on a safe spot.
 pub fn is_safe(stage: Stage, featured: Id?, camera: Camera, phones: [Phone], room: Room) -> Bool {

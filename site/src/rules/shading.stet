@@ -1,6 +1,6 @@
 // Which parts of the tabletop stay visible on every chosen phone. This is a guide for the eye, and
 // no verdict rests on it, so it works in floating point, one thin strip of the table at a time.
-import ./camera { Camera, Projection, screen_middle, unit }
+import ./camera { Camera, Projection, screen_middle, screen_size, unit }
 import ./phones { Phone }
 import ./screen { Area }
 import ./space { Block, Point }
@@ -51,7 +51,7 @@ pub fn visible_percent(strips: [Strip], table_width: Int) -> Int {
   (100.0 * seen / F64(max(strips.size, 1) * table_width)).round().to_int_clamped(0, 100)
 }
 
-const whole_screen = Area { left: 0, top: 0, right: 1000, bottom: 1000 }
+const whole_screen = Area { left: 0, top: 0, right: screen_size, bottom: screen_size }
 
 // The part of the line across the table at `y` that's drawn in an area of the screen.
 fn under(area: Area, projection: Projection, y: Int) -> Run? {

@@ -3,7 +3,11 @@ import json { Json }
 import ./items { Id, Item }
 import ./space { Block, Face, FinePoint }
 
-pub type Extent = Int where 300 <= it <= 2400, "must be 30 to 240 cm"
+// A table's width or depth, in millimeters.
+pub const min_extent = 300
+pub const max_extent = 2400
+pub type Extent = Int where min_extent <= it <= max_extent
+
 pub data Table is Json { width: Extent, depth: Extent }
 
 pub type Coordinate = Int where -10_000 <= it <= 10_000

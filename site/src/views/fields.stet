@@ -2,13 +2,14 @@
 import browser
 import unicode
 import ../notices
+import ../rules/camera { screen_percent }
 
 // A measure is kept as a whole number of steps, such as millimeters for a length in centimeters.
 pub table Unit | symbol: Str | steps: Int {
   cm           | "cm"        | 10
   mm           | "mm"        | 1
   degrees      | "°"         | 1
-  percent      | "%"         | 10
+  percent      | "%"         | screen_percent
 }
 
 fn Unit.shown(self, amount: Int) -> F64 { F64(amount) / F64(@steps) }

@@ -1,7 +1,7 @@
 // The picked item's measurements, and its place in this turn.
 import icons { Icon }
 import ../notices
-import ../rules/items { Color, Dimensions, Id, Item, Label }
+import ../rules/items { Color, Dimensions, Id, Item, Label, max_length, min_length }
 import ../rules/naming
 import ../rules/stage { Piece, Spot }
 import ../rules/words
@@ -71,36 +71,36 @@ view Sizes(id: Id, item: Item) {
     <Measure
       label="Width"
       amount={size.width}
-      low={10}
-      high={600}
+      low={min_length}
+      high={max_length}
       on.set={resize(id, Dimensions { ..size, width: value })}
     />
     <Measure
       label="Depth"
       amount={size.depth}
-      low={10}
-      high={600}
+      low={min_length}
+      high={max_length}
       on.set={resize(id, Dimensions { ..size, depth: value })}
     />
     <Measure
       label="Height"
       amount={size.height}
-      low={10}
-      high={600}
+      low={min_length}
+      high={max_length}
       on.set={resize(id, Dimensions { ..size, height: value })}
     />
     if item.label() is some(label) {
       <Measure
         label="Label width"
         amount={label.width}
-        low={10}
+        low={min_length}
         high={size.width}
         on.set={relabel(id, Label { ..label, width: value })}
       />
       <Measure
         label="Label height"
         amount={label.height}
-        low={10}
+        low={min_length}
         high={size.height}
         on.set={relabel(id, Label { ..label, height: value })}
       />

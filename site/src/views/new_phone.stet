@@ -1,7 +1,7 @@
 // A dialog for adding a phone shape.
 import unicode
 import widgets/dialog
-import ../rules/camera { Shape }
+import ../rules/camera { Shape, Side, is_phone_shaped, max_side, max_tallness, min_side }
 import ../rules/naming
 import ../rules/phones { Phone }
 
@@ -16,10 +16,10 @@ pub view NewPhone(taken: List<Text>, on.add: Phone, on.close) {
     (across, down) = (@width else 0, @height else 0)
     if typed.is_empty() or naming.is_taken(typed, taken) {
       @problem = "Give it a name that no other phone has."
-    } else if not (1 <= across <= 9999 and 1 <= down <= 9999) {
-      @problem = "The width and height have to be whole numbers from 1 to 9999."
-    } else if not (across <= down <= 3 * across) {
-      @problem = "The screen has to be 1 to 3 times as tall as it's wide."
+    } else if Side.of(across) is none or Side.of(down) is none {
+      @problem = "The width and height have to be whole numbers from {min_side} to {max_side}."
+    } else if not is_phone_shaped(across, down) {
+      @problem = "The screen has to be 1 to {max_tallness} times as tall as it's wide."
     } else {
       on.add(Phone(typed, Shape { width: across, height: down }))
     }

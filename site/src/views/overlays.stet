@@ -1,6 +1,7 @@
 // One phone at a large size, with the tools for its overlays.
 import icons { Icon }
 import uploads
+import ../rules/camera { screen_size }
 import ../rules/phones { Overlay, OverlayKind, Phone }
 import ../rules/screen { Area }
 import ../studio
@@ -117,7 +118,7 @@ view Edges(area: Area, on.set: Area) {
       label="Right"
       amount={area.right}
       low={area.left + 1}
-      high={1000}
+      high={screen_size}
       unit={:percent}
       on.set={on.set(Area { ..area, right: value })}
     />
@@ -133,7 +134,7 @@ view Edges(area: Area, on.set: Area) {
       label="Bottom"
       amount={area.bottom}
       low={area.top + 1}
-      high={1000}
+      high={screen_size}
       unit={:percent}
       on.set={on.set(Area { ..area, bottom: value })}
     />

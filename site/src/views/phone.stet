@@ -1,6 +1,6 @@
 // A phone with the stream on it, and the shopping app's overlays over that.
 import icons { Icon }
-import ../rules/camera { Camera }
+import ../rules/camera { Camera, screen_percent }
 import ../rules/phones { OverlayKind, Phone }
 import ../rules/show { Cue }
 import ./scene { Scene }
@@ -20,10 +20,10 @@ pub view Handset(phone: Phone, index: Int, cue: Cue, camera: Camera, children: v
         class="overlay overlay-{overlay.kind.name}"
         class.at-fault={cue.verdict.blames(index, at)}
         aria-hidden="true"
-        style.left="{F64(area.left) / 10.0}%"
-        style.top="{F64(area.top) / 10.0}%"
-        style.width="{F64(area.right - area.left) / 10.0}%"
-        style.height="{F64(area.bottom - area.top) / 10.0}%"
+        style.left="{F64(area.left) / F64(screen_percent)}%"
+        style.top="{F64(area.top) / F64(screen_percent)}%"
+        style.width="{F64(area.right - area.left) / F64(screen_percent)}%"
+        style.height="{F64(area.bottom - area.top) / F64(screen_percent)}%"
       >
         <Mockup kind={overlay.kind}/>
       </div>

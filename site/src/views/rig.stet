@@ -1,14 +1,19 @@
 // The camera's settings, with a view of it from the side, the table's size and the room to spare.
-import ../rules/camera { Camera }
+import ../rules/camera {
+  Camera, max_distance, max_height, max_lens, max_tilt, min_distance, min_height, min_lens,
+  min_tilt,
+}
 import ../rules/plan { Plan }
+import ../rules/safety { max_room, min_room }
+import ../rules/stage { max_extent, min_extent }
 import ../studio
 import ./fields { Measure, Slider, Unit }
 
-table Setting | label: Str      | low: Int | high: Int | unit: Unit {
-  height      | "Camera height" | 50       | 1500      | :cm
-  lens        | "Lens"          | 13       | 120       | :mm
-  distance    | "Distance"      | 100      | 2500      | :cm
-  tilt        | "Tilt down"     | 0        | 70        | :degrees
+table Setting | label: Str      | low: Int     | high: Int    | unit: Unit {
+  height      | "Camera height" | min_height   | max_height   | :cm
+  lens        | "Lens"          | min_lens     | max_lens     | :mm
+  distance    | "Distance"      | min_distance | max_distance | :cm
+  tilt        | "Tilt down"     | min_tilt     | max_tilt     | :degrees
 }
 
 fn Setting.of(self, camera: Camera) -> Int {
@@ -47,22 +52,22 @@ pub view Rig() {
       <Measure
         label="Table width"
         amount={studio.plan.table.width}
-        low={300}
-        high={2400}
+        low={min_extent}
+        high={max_extent}
         on.set={studio.remeasure(plan => plan.table.width = value)}
       />
       <Measure
         label="Table depth"
         amount={studio.plan.table.depth}
-        low={300}
-        high={2400}
+        low={min_extent}
+        high={max_extent}
         on.set={studio.remeasure(plan => plan.table.depth = value)}
       />
       <Measure
         label="Room to spare"
         amount={studio.plan.room_to_spare}
-        low={0}
-        high={30}
+        low={min_room}
+        high={max_room}
         on.set={studio.change(plan => plan.room_to_spare = value)}
       />
       <small>"How far off its mark the crew may set a product."</small>

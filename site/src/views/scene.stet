@@ -1,5 +1,5 @@
 // What the camera sends to one phone, before the app draws over it.
-import ../rules/camera { Projection }
+import ../rules/camera { Projection, screen_size }
 import ../rules/painting { back_to_front }
 import ../rules/picture
 import ../rules/show { Cue }
@@ -7,7 +7,12 @@ import ../rules/space { Block, Face }
 import ../rules/stage { Table }
 
 pub view Scene(cue: Cue, projection: Projection) {
-  <svg class="scene" viewBox="0 0 1000 1000" preserveAspectRatio="none" aria-hidden="true">
+  <svg
+    class="scene"
+    viewBox="0 0 {screen_size} {screen_size}"
+    preserveAspectRatio="none"
+    aria-hidden="true"
+  >
     <Set table={cue.stage.table} projection={projection}/>
     for solid in back_to_front(cue.stage, projection.eye) {
       piece = cue.stage.pieces[solid.id]

@@ -1,4 +1,5 @@
 // The layer over a phone on which its overlays are drawn, moved and resized.
+import ../rules/camera { screen_size }
 import ../rules/phones { Overlay, OverlayKind }
 import ../rules/screen { Area }
 import ../rules/sketching { Corner }
@@ -68,7 +69,7 @@ pub view Sketch(phone: Int, kind: OverlayKind, edit picked: Int?) {
 
   <svg
     class="sketch"
-    viewBox="0 0 1000 1000"
+    viewBox="0 0 {screen_size} {screen_size}"
     preserveAspectRatio="none"
     role="img"
     aria-label="The overlays on the screen"
@@ -97,8 +98,8 @@ pub view Sketch(phone: Int, kind: OverlayKind, edit picked: Int?) {
 
 fn place_of(event: PointerEvent) -> Corner {
   Corner {
-    x: (event.x / event.width * 1000.0).round().to_int_clamped(0, 1000),
-    y: (event.y / event.height * 1000.0).round().to_int_clamped(0, 1000),
+    x: (event.x / event.width * F64(screen_size)).round().to_int_clamped(0, screen_size),
+    y: (event.y / event.height * F64(screen_size)).round().to_int_clamped(0, screen_size),
   }
 }
 
@@ -106,8 +107,8 @@ fn place_of(event: PointerEvent) -> Corner {
 fn anchor_for(area: Area, event: PointerEvent) -> Corner? {
   corners = sketching.corners(area)
   index = try corners.find_where(corner => {
-    (F64(corner.x) / 1000.0 * event.width - event.x).hypot(
-      F64(corner.y) / 1000.0 * event.height - event.y
+    (F64(corner.x) / F64(screen_size) * event.width - event.x).hypot(
+      F64(corner.y) / F64(screen_size) * event.height - event.y
     ) < 12.0
   })
 

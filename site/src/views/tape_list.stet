@@ -1,6 +1,7 @@
 // The tape marks: a map, their measurements, and tags to cut out.
 import fields
 import extra/data_table
+import ../rules/naming { table_name }
 import ../rules/stage { Spot }
 import ../rules/words
 import ../studio
@@ -11,7 +12,7 @@ pub Entry is fields.Fields
 
 live entries = studio.show.marks.map((mark, letter) => Entry {
   letter,
-  surface: if mark.riser is none { "Table" } else { words.name_of(studio.plan, mark.riser) },
+  surface: if mark.riser is none { table_name } else { words.name_of(studio.plan, mark.riser) },
   from_left: F64(mark.x) / 10.0,
   from_front: F64(mark.y) / 10.0,
   used_by: words.listed(studio.show.users_of(mark).map(id => words.name_of(studio.plan, id))),
