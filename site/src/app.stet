@@ -1,29 +1,20 @@
 // A planner for a live shopping table, which keeps products clear of the comments.
 import icons { Icon }
-import widgets/shortcuts
 import widgets/tabs
 import widgets/toasts
 import widgets/tooltips
 import ./studio
 import ./views/bench { Bench }
-import ./views/fields
 import ./views/files { FileTools, ReplaceQuestion }
 import ./views/handsets { Handsets }
 import ./views/sheet { RunSheet }
+import ./views/undo_keys { Command, command_for }
 
 table Screen | label: Str {
   table      | "Table"
   phones     | "Phones"
   sheet      | "Run sheet"
 }
-
-type Command = undo | redo
-
-const commands = [
-  shortcuts.Command { id: Command.undo, label: "Undo", keys: "mod+z" },
-  shortcuts.Command { id: Command.redo, label: "Redo", keys: "mod+shift+z" },
-  shortcuts.Command { id: Command.redo, label: "Redo", keys: "mod+y" },
-]
 
 fn run(command: Command) {
   match command {
@@ -34,7 +25,6 @@ fn run(command: Command) {
 
 view Page() {
   var screen = Screen.table
-  var listener = shortcuts.Listener()
 
   // A drag can't be finished once its screen has gone.
   fn show(next: Screen) {
@@ -42,17 +32,7 @@ view Page() {
     @screen = next
   }
 
-  // These keys are taken from the fields too. The browser's own undo would bring back text from
-  // before the last Enter, or in another field, and that would then be entered as a new edit.
-  fn press(event: KeyEvent) {
-    command = @listener.press(KeyEvent { ..event, in_text_field: false }, commands) else return
-    is_half_typed = fields.is_half_typed()
-    if is_half_typed and command is :redo { return }
-    fields.take_back_typing()
-    if not is_half_typed { run(command) }
-  }
-
-  <div class="app" on.keydown={press(event)}>
+  <div class="app" on.keydown={if command_for(event) is some(command) { run(command) }}>
     <header class="top-bar">
       <hgroup>
         <h1>"Products Clear of the Comments"</h1><p>"A tabletop planner for live shopping"</p>
