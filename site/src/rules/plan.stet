@@ -13,6 +13,13 @@ import ./stage { Spot, Stage, Table }
 // but keeps its number and its spots in case it comes back.
 pub data Turn is Json { key id: Int, featured: Id?, spots: Map<Id, Spot>, is_skipped: Bool = false }
 
+// A plan always has a turn, so that there's a table to put things on. While no product has one,
+// that's a placeholder, which features nothing. A new product takes it over, and a new turn
+// replaces it. Only a file can have a placeholder among other turns, and a new turn leaves that.
+fn Turn.is_placeholder(self) -> Bool { @featured is none }
+
+fn Turn.as_placeholder(self) -> Turn { Turn { ..self, featured: none, is_skipped: false } }
+
 pub data Plan is Json {
   title: Text,
   table: Table,
@@ -160,7 +167,7 @@ pub fn Plan.middle_for(self, item: Item) -> Spot {
   Spot { x: @table.width / 2, y: (@table.depth - item.size.depth) / 2 }
 }
 
-// The item goes on the table in this turn if there's room, and is featured if nothing was.
+// The item goes on the table in this turn if there's room.
 pub fn Plan.add_item(edit self, turn: Int, item: Item) -> Id {
   claim not (old @items).has(result) and @items.get(result) == item
   claim if (old self).is_settled() { @is_settled() }
@@ -173,20 +180,16 @@ pub fn Plan.add_item(edit self, turn: Int, item: Item) -> Id {
   }
 
   _ = @put(turn, id, @middle_for(item))
-  if @turns[turn].featured is none and not item.is_riser() { @turns[turn].featured = id }
+  if @turns[turn].is_placeholder() and not item.is_riser() { @turns[turn].featured = id }
   id
 }
 
-// A product's turns go with it, though one always stays to hold the table.
+// A product's turns go with it.
 pub fn Plan.remove_item(edit self, id: Id) {
   claim not @items.has(id) and every turn in @turns { not turn.spots.has(id) }
   claim if (old self).is_settled() { @is_settled() }
 
-  if @turns.all(turn => turn.featured == id) {
-    @turns[0].featured = none
-    @turns[0].is_skipped = false
-  }
-
+  if @turns.all(turn => turn.featured == id) { @turns[0] = @turns[0].as_placeholder() }
   @turns.retain(turn => turn.featured != id)
   for turn in 0..@turns.size {
     invariant if (old self).is_settled() {
@@ -214,7 +217,7 @@ pub fn Plan.add_turn(edit self, featured: Id) -> ignorable Int {
   claim @turns[@turns.size - 1].id == result and @turns[@turns.size - 1].featured == featured
   claim not @turns[@turns.size - 1].is_skipped
 
-  // Every turn is kept as it was, unless there was just one and it had no product.
+  // Every turn is kept as it was, unless there was only a placeholder.
   claim if old @turns.size > 1 or (old @turns)[0].featured is not none {
     @turns.size == old @turns.size + 1
       and every at, was in old @turns { identical(@turns[at], was) }
@@ -222,10 +225,13 @@ pub fn Plan.add_turn(edit self, featured: Id) -> ignorable Int {
 
   previous = copy @turns[@turns.size - 1]
   id = unused(@turns.map(turn => turn.id))
-  @turns.push(Turn { ..previous, id, featured, is_skipped: false })
+  added = Turn { ..previous, id, featured, is_skipped: false }
+  if @turns.size == 1 and previous.is_placeholder() {
+    @turns[0] = added
+  } else {
+    @turns.push(added)
+  }
 
-  // A lone turn with no product was only there to hold the table.
-  if @turns.size == 2 and previous.featured is none { _ = @turns.remove(0) }
   turn = @turns.size - 1
   vacated = previous.spots.get(featured)
   if previous.featured is some(outgoing) and previous.spots.get(outgoing) is some(spotlight) {

@@ -60,7 +60,7 @@ test "a turn that's added after a skipped one is laid out from it, and isn't ski
   expect plan.turns[4] == whole.turns[4] and not plan.turns[4].is_skipped
 }
 
-test "a deleted product's skip doesn't pass to the turn that's left to hold the table" {
+test "a deleted product's skip doesn't pass to the placeholder that's left" {
   var plan = pair()
   plan.set_skipped(0, true)
   plan.remove_item(1)
