@@ -3,7 +3,7 @@ import ./featuring { feature_each, has_a_safe_choice, is_well_featured, takes_a_
 import ./homes { a_home_hides_no_label, are_homes, find_homes, is_out_of_shot }
 import ./items { Id }
 import ./moves { position }
-import ./plan { Plan, Turn }
+import ./plan { Plan }
 import ./safety { Room, is_safe_among, is_slip_of, stands_safely }
 import ./setting { fits, is_set_from }
 import ./space { Face }
@@ -11,8 +11,7 @@ import ./stage { Piece, Stage, have_the_same_fixed_things }
 import ./verdict { is_hidden_by, label_of, passes }
 
 pub fn arranged(plan: Plan) -> Plan {
-  // Nothing changes but spots.
-  claim has_only_new_spots(result, plan)
+  claim result.differs_only_in(:spots, plan)
 
   // Risers and pinned products stay, no turn gets worse, and each is safe if it can be.
   claim every turn in 0..plan.turns.size {
@@ -70,7 +69,7 @@ fn with_tables(plan: Plan, featured: [Stage], homes: Map<Id, Piece>) -> Plan {
   proved require featured.size == plan.turns.size
     and every stage in featured { plan.could_set(stage) }
   proved require every id, home in homes { plan.items.get(id) == home.item }
-  claim has_only_new_spots(result, plan)
+  claim result.differs_only_in(:spots, plan)
   claim every turn, stage in featured {
     every after: Stage {
       if is_table_of(after, result, turn) { adds_homes(after, stage, homes) }
@@ -79,7 +78,7 @@ fn with_tables(plan: Plan, featured: [Stage], homes: Map<Id, Piece>) -> Plan {
 
   var next = copy plan
   for turn, stage in featured {
-    invariant has_only_new_spots(next, plan)
+    invariant next.differs_only_in(:spots, plan)
     invariant every done in 0..turn {
       every after: Stage {
         if is_table_of(after, next, done) { adds_homes(after, featured[done], homes) }
@@ -110,14 +109,6 @@ fn with_the_rest_at_home(featured: Stage, homes: Map<Id, Piece>) -> Stage {
 }
 
 // The rest of this file is for the claims.
-
-spec fn has_only_new_spots(after: Plan, before: Plan) -> Bool {
-  identical(after, Plan { ..before, turns: after.turns })
-    and after.turns.size == before.turns.size
-    and every at, turn in after.turns {
-      identical(turn, Turn { ..before.turns[at], spots: turn.spots })
-    }
-}
 
 // This is all that's known of the table that a Show has for the turn.
 spec fn is_table_of(stage: Stage, plan: Plan, turn: Int) -> Bool {

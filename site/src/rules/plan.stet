@@ -44,7 +44,7 @@ pub fn Plan.stage(self, turn: Int) -> Stage {
 
 pub fn Plan.set_stage(edit self, turn: Int, stage: Stage) {
   claim are_spots_of(stage, @turns[turn].spots)
-  claim @differs_only_in_spots(old self, turn)
+  claim @differs_only_in(:spots_in(turn), old self)
   claim if (old self).is_settled() and (old self).could_set(stage) { @is_settled() }
 
   @turns[turn].spots = spots_of(stage)
@@ -85,11 +85,9 @@ pub fn Plan.settle(edit self) -> List<Id> {
 // disturbed.
 pub fn Plan.refit(edit self, before: Plan) -> List<Id> {
   require @turns.size == before.turns.size
-  claim @is_settled() and identical(self, Plan { ..old self, turns: @turns })
-  claim @turns.size == old @turns.size and every turn, was in old @turns {
-    spots = @turns[turn].spots
-    identical(@turns[turn], Turn { ..was, spots })
-      and are_spots_of(refitted(before.stage(turn), @table, @items), spots)
+  claim @is_settled() and @differs_only_in(:spots, old self)
+  claim every at, turn in @turns {
+    are_spots_of(refitted(before.stage(at), @table, @items), turn.spots)
   }
 
   for turn in 0..@turns.size {
@@ -116,7 +114,7 @@ pub fn Plan.put(edit self, turn: Int, id: Id, wish: Spot) -> Bool {
 
   claim if (old self).is_settled() { @is_settled() }
   claim if result {
-    @differs_only_in_spots(old self, turn) and @turns[turn].spots.has(id)
+    @differs_only_in(:spots_in(turn), old self) and @turns[turn].spots.has(id)
   } else {
     identical(self, old self)
   }
@@ -158,7 +156,7 @@ pub fn Plan.put_in_every_turn(edit self, id: Id, spot: Spot) -> List<Int> {
 
 pub fn Plan.take_off(edit self, turn: Int, id: Id) {
   claim if (old self).is_settled() { @is_settled() }
-  claim @differs_only_in_spots(old self, turn) and not @turns[turn].spots.has(id)
+  claim @differs_only_in(:spots_in(turn), old self) and not @turns[turn].spots.has(id)
 
   @set_stage(turn, @stage(turn).without(id))
 }
@@ -264,7 +262,7 @@ pub fn Plan.remove_turn(edit self, turn: Int) {
 }
 
 pub fn Plan.set_skipped(edit self, turn: Int, is_skipped: Bool) {
-  claim @differs_only_in_skips(old self)
+  claim @differs_only_in(:skips, old self)
   claim every at, was in old @turns {
     @turns[at].is_skipped == if at == turn { is_skipped } else { was.is_skipped }
   }
@@ -290,22 +288,19 @@ pub spec fn Plan.could_set(self, stage: Stage) -> Bool {
   stage.table == @table and every id, piece in stage.pieces { @items.get(id) == piece.item }
 }
 
-spec fn Plan.differs_only_in_spots(self, before: Plan, turn: Int) -> Bool {
-  identical(self, Plan { ..before, turns: @turns })
-    and @turns.size == before.turns.size
-    and every index, was in before.turns {
-      identical(
-        @turns[index],
-        if index == turn { Turn { ..was, spots: @turns[index].spots } } else { was },
-      )
-    }
-}
+pub type PartOfTurns = spots | spots_in(turn: Int) | skips
 
-pub spec fn Plan.differs_only_in_skips(self, before: Plan) -> Bool {
+// Nothing has changed but this part of the turns.
+pub spec fn Plan.differs_only_in(self, part: PartOfTurns, before: Plan) -> Bool {
   identical(self, Plan { ..before, turns: @turns })
     and @turns.size == before.turns.size
-    and every index, was in before.turns {
-      identical(@turns[index], Turn { ..was, is_skipped: @turns[index].is_skipped })
+    and every at, was in before.turns {
+      now = @turns[at]
+      identical(now, match part {
+        :spots_in(turn) if turn != at => was
+        :spots | :spots_in(_) => Turn { ..was, spots: now.spots }
+        :skips => Turn { ..was, is_skipped: now.is_skipped }
+      })
     }
 }
 

@@ -126,7 +126,7 @@ spec fn is_from_layout(cue: Cue, plan: Plan, index: Int) -> Bool {
 
 // Skipping turns changes no turn's layout, number or verdict, and no mark's letter.
 pub proof fn skipping_changes_only_moves(before: Plan, after: Plan) {
-  require after.differs_only_in_skips(before)
+  require after.differs_only_in(:skips, before)
   claim if Show.of(before) returns was and Show.of(after) returns now {
     identical(now.marks, was.marks)
       and now.cues.size == was.cues.size
