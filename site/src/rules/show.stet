@@ -3,7 +3,7 @@ import ./items { Id }
 import ./marks { Mark, are_all_different, lettered, mark_under, marks_for }
 import ./moves { Move, are_the_changes, moves_between, position }
 import ./ordering { Routine, can_be_followed, routine_for }
-import ./plan { Plan }
+import ./plan { Plan, Turn }
 import ./safety { is_safe, stands_safely }
 import ./setting { is_set_from, set_table }
 import ./stage { Stage }
@@ -31,7 +31,8 @@ pub data Show { cues: List<Cue>, marks: Map<Mark, Text> }
 
 pub fn Show.of(plan: Plan) -> Show {
   claim result.cues.size == plan.turns.size
-  claim every index in 0..result.cues.size { is_cue_for(plan, index, result.cues) }
+  claim every index, cue in result.cues { is_cue_for(cue, plan.turns[index], plan) }
+  claim every index in 0..result.cues.size { has_the_right_moves(index, result.cues) }
 
   // Everything has a mark to stand on, no mark is unused, and no two share a letter.
   claim every cue in result.cues {
@@ -46,15 +47,14 @@ pub fn Show.of(plan: Plan) -> Show {
 
   claim are_all_different(result.marks)
 
-  // These come from the layouts alone, whatever is skipped.
+  // The marks come from the layouts alone, whatever is skipped.
   claim identical(result.marks, lettered(marks_for(result.cues.map(cue => cue.stage))))
-  claim every index, cue in result.cues { is_from_layout(cue, plan, index) }
 
   var cues = List<Cue>(), follows: Int? = none, before = Stage(plan.table)
   for index, turn in plan.turns {
     invariant cues.size == index and starts_from(before, follows, index, cues)
-    invariant every done in 0..index { is_cue_for(plan, done, cues) }
-    invariant every done, cue in cues { is_from_layout(cue, plan, done) }
+    invariant every done, cue in cues { is_cue_for(cue, plan.turns[done], plan) }
+    invariant every done in 0..index { has_the_right_moves(done, cues) }
 
     stage = plan.stage(index)
     verdict = judge(stage, turn.featured, plan.camera, plan.phones)
@@ -85,14 +85,15 @@ pub fn Show.of(plan: Plan) -> Show {
   Show { marks: lettered(marks_for(cues.map(cue => cue.stage))), cues }
 }
 
-// A turn is judged on its own spots and its own product, and its moves start from the table
-// that the crew last set.
-spec fn is_cue_for(plan: Plan, index: Int, cues: [Cue]) -> Bool {
-  (turn, cue) = (plan.turns[index], cues[index])
+// A cue's table and verdict come from its turn's own spots and product, and nothing else, so no
+// skip can change them. Beside where each comes from is what that makes true of it.
+spec fn is_cue_for(cue: Cue, turn: Turn, plan: Plan) -> Bool {
   cue.turn_id == turn.id
     and cue.featured == turn.featured
     and cue.is_skipped == turn.is_skipped
+    and identical(cue.stage, set_table(plan.table, plan.items, turn.spots))
     and is_set_from(cue.stage, plan.table, plan.items, turn.spots)
+    and identical(cue.verdict, judge(cue.stage, turn.featured, plan.camera, plan.phones))
     and (cue.verdict is :clear) == passes(cue.stage, turn.featured, plan.camera, plan.phones)
     and cue.verdict.is_right_about(cue.stage, turn.featured, plan.camera, plan.phones)
     and cue.is_tight
@@ -100,7 +101,12 @@ spec fn is_cue_for(plan: Plan, index: Int, cues: [Cue]) -> Bool {
         and not stands_safely(
           cue.stage, turn.featured, plan.camera, plan.phones, plan.room_to_spare,
         ))
-    and starts_from(cue.before, cue.follows, index, cues)
+}
+
+// A turn's moves lead to its table from the one that the crew last set.
+spec fn has_the_right_moves(index: Int, cues: [Cue]) -> Bool {
+  cue = cues[index]
+  starts_from(cue.before, cue.follows, index, cues)
     and if cue.is_skipped {
       cue.moves.is_empty() and cue.lifted.is_empty()
     } else {
@@ -116,12 +122,6 @@ spec fn starts_from(before: Stage, follows: Int?, index: Int, cues: [Cue]) -> Bo
     and not cues[last].is_skipped
     and identical(before, cues[last].stage)
     and every at in last + 1..index { cues[at].is_skipped }
-}
-
-spec fn is_from_layout(cue: Cue, plan: Plan, index: Int) -> Bool {
-  turn = plan.turns[index]
-  identical(cue.stage, set_table(plan.table, plan.items, turn.spots))
-    and identical(cue.verdict, judge(cue.stage, turn.featured, plan.camera, plan.phones))
 }
 
 // Skipping turns changes no turn's layout, number or verdict, and no mark's letter.

@@ -4,7 +4,6 @@ import ./editing { Edit, apply, much_edited, with_some_skips }
 import ./helpers { at, cube, riser }
 import ./items { Dimensions, Item }
 import ./moves { Position, position }
-import ./plan { Turn }
 import ./samples { bare_table, tea_shop }
 import ./words { first_lift, instruction }
 
