@@ -1,11 +1,11 @@
 import test_tabs { css, open_blank_tab, open_tab }
-import ./helpers { drag, drawn_at, enter, headline, hold, point_on_table }
+import ./helpers { begin_drag, drag, drawn_at, enter, headline, point_on_table }
 
 with test_tabs
 
 test "dragging a product out of the comments makes it pass, in that turn alone" {
   tab = open_tab("/")
-  hold(tab, (340, 150), (340, 290))
+  begin_drag(tab, (340, 150), (340, 290))
   expect headline(tab) == "Jasmine tea passes"
   tab.pointer_up()
   tab.reload()
@@ -38,7 +38,7 @@ test "a whole drag is one step to undo, and a click is none" {
   tab = open_tab("/")
   drag(tab, (330, 150), (331, 151))
   expect tab.is_disabled("Undo")
-  hold(tab, (330, 150), (400, 150))
+  begin_drag(tab, (330, 150), (400, 150))
   point_on_table(tab, 450, 100)
   tab.pointer_up()
   tab.click("Turn 3: Wild honey")
@@ -51,7 +51,7 @@ test "a whole drag is one step to undo, and a click is none" {
 
 test "Escape puts back what's being dragged" {
   tab = open_tab("/")
-  hold(tab, (330, 150), (450, 100))
+  begin_drag(tab, (330, 150), (450, 100))
   tab.press("escape")
   point_on_table(tab, 460, 100)
   tab.pointer_up()
@@ -60,7 +60,7 @@ test "Escape puts back what's being dragged" {
 
 test "leaving the screen in the middle of a drag drops it, and the next drag works" {
   tab = open_tab("/")
-  hold(tab, (330, 150), (450, 100))
+  begin_drag(tab, (330, 150), (450, 100))
   tab.press_in("Table", "right")
   tab.pointer_up()
   tab.click("Table")
@@ -100,7 +100,7 @@ test "a change in another tab shows here, ends a drag and can't be undone from h
   set_time_limit(120s)
   (first, second) = (open_tab("/"), open_tab("/"))
   drag(first, (330, 150), (430, 150))
-  hold(first, (430, 150), (530, 150))
+  begin_drag(first, (430, 150), (530, 150))
   second.press_in("Pu'er brick on the table", "shift+left")
   point_on_table(first, 540, 150)
   first.pointer_up()

@@ -52,15 +52,15 @@ pub fn point_on_table(tab: BrowserTab, x: Int, y: Int) {
   tab.point_at(css(".board"), F64(x), F64(550 - y))
 }
 
-// Drags from one point of the table to another, in millimeters, and keeps holding.
-pub fn hold(tab: BrowserTab, from: (Int, Int), to: (Int, Int)) {
+// Drags from one point of the table to another, in millimeters, and doesn't let go.
+pub fn begin_drag(tab: BrowserTab, from: (Int, Int), to: (Int, Int)) {
   point_on_table(tab, from.0, from.1)
   tab.pointer_down()
   point_on_table(tab, to.0, to.1)
 }
 
 pub fn drag(tab: BrowserTab, from: (Int, Int), to: (Int, Int)) {
-  hold(tab, from, to)
+  begin_drag(tab, from, to)
   tab.pointer_up()
 }
 

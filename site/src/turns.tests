@@ -127,7 +127,7 @@ test "in a swap, one of the two is lifted first, and is set down last" {
   expect moves(tab).size == 2 and tab.texts(css(".turn small"))[4] == "2 moves"
 }
 
-test "a product leaves a riser before that comes off, and is only held if it needs the same spot" {
+test "a product leaves a riser before that comes off, and is only lifted if it needs the same spot" {
   tab = open_tab("/")
   tab.click("Turn 4: Pu'er brick")
   tab.press_in("Low riser on the table", "delete")

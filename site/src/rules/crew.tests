@@ -11,20 +11,20 @@ data Place { x: Int, y: Int, z: Int }
 
 type Deed = take_off | ride(riser: Text) | put(to: Text) | move(from: Text, to: Text)
 
-// A product that's to be held in place until a riser is under it.
+// A product that's to be lifted in place until a riser is under it.
 data Hold { name: Text, until: Text }
 
 // A numbered line. `staying` has the products that it says to leave in place.
 data Line { name: Text, deed: Deed, staying: List<Text>, holds: List<Hold> }
 
-// A thing that's held keeps its old place in `table`, but is in nothing's way. One that's steadied
-// is held in its place. `told` has every product that this turn's list says to leave or to hold.
+// A thing that's lifted keeps its old place in `table`, but is in nothing's way. `told` has every
+// product that this turn's list says to leave or to hold.
 type Crew {
   things: List<Item>,
   tapes: List<Tape>,
   table: Map<Text, Place> = Map(),
-  held: List<Text> = [],
-  steadied: List<Hold> = [],
+  lifted: List<Text> = [],
+  held: List<Hold> = [],
   told: List<Text> = [],
   to_do: List<Line> = [],
 }
@@ -52,15 +52,15 @@ pub fn follow_sheet(plan: Plan, tapes: List<Tape>, lists: [List<Text>]) {
     expect lifted.all(name => lines.count(line => line.name == name) == 1)
     expect not can_lift_fewer(before, lifted)
     expect crew.lift(lifted)
-    crew.steady(holds)
+    crew.hold(holds)
     for line in lines {
       expect line.staying.all(name => crew.is_standing_on(name, line.name))
       expect crew.obey(line, before)
       expect line.staying.all(name => crew.is_standing_on(name, line.name))
-      crew.steady(line.holds)
+      crew.hold(line.holds)
     }
 
-    expect crew.steadied.is_empty()
+    expect crew.held.is_empty()
 
     for id, item in plan.items {
       place = crew.table.get(item.name)
@@ -135,7 +135,7 @@ fn can_lift_fewer(start: Crew, lifted: [Text]) -> Bool {
 fn Crew.lift(edit self, names: [Text]) -> Bool {
   lines = @to_do.filter(line => names.has(line.name))
   riders = @to_do.filter(line => line.deed is :ride(riser) and names.has(riser))
-  @held = (lines + riders).map(line => line.name)
+  @lifted = (lines + riders).map(line => line.name)
   lines.all(line => @is_unloaded(line, self))
 }
 
@@ -163,32 +163,32 @@ fn Crew.obey(edit self, line: Line, before: Crew) -> Bool {
         (dx, dy) = (to.x - @table[name].x, to.y - @table[name].y)
         @table[rider].x += dx
         @table[rider].y += dy
-        @held.retain(it => it != rider)
+        @lifted.retain(it => it != rider)
       }
 
       @table[name] = to
     }
   }
 
-  @held.retain(it => it != name)
+  @lifted.retain(it => it != name)
   @to_do.retain(it => it.name != name)
   true
 }
 
 // After each line, the crew holds what it has been told to, and nothing else may be in midair.
-fn Crew.steady(edit self, holds: [Hold]) {
-  steadied = @steadied.filter(hold => not @is_standing_on(hold.name, hold.until)) + holds
+fn Crew.hold(edit self, holds: [Hold]) {
+  held = @held.filter(hold => not @is_standing_on(hold.name, hold.until)) + holds
   for name, place in @table {
-    is_held_up =
-      place.z == 0 or @held.has(name) or @things.any(riser => @is_standing_on(name, riser.name))
-    expect is_held_up != steadied.any(hold => hold.name == name)
+    is_supported =
+      place.z == 0 or @lifted.has(name) or @things.any(riser => @is_standing_on(name, riser.name))
+    expect is_supported != held.any(hold => hold.name == name)
   }
 
-  @steadied = steadied
+  @held = held
 }
 
 fn Crew.is_standing_on(self, name: Str, riser: Str) -> Bool {
-  @is_over(name, riser) and not @held.has(riser) and @table[name].z == @thing(riser).size.height
+  @is_over(name, riser) and not @lifted.has(riser) and @table[name].z == @thing(riser).size.height
 }
 
 fn Crew.is_due(self, name: Str) -> Bool { @to_do.any(line => line.name == name) }
@@ -197,10 +197,10 @@ fn Crew.riders(self, riser: Str) -> List<Text> {
   @to_do.filter(line => line.deed == :ride(riser)).map(line => line.name)
 }
 
-// Whatever was on the line's thing has left it, is held, or is meant to ride along.
+// Whatever was on the line's thing has left it, is lifted, or is meant to ride along.
 fn Crew.is_unloaded(self, line: Line, before: Crew) -> Bool {
   before.load(line.name, @told).all(name => {
-    @riders(line.name).has(name) or @held.has(name) or (before.is_due(name) and not @is_due(name))
+    @riders(line.name).has(name) or @lifted.has(name) or (before.is_due(name) and not @is_due(name))
   })
 }
 
@@ -210,7 +210,7 @@ fn Crew.free_place(self, name: Str, destination: Str) -> Place? {
   if base is some(riser) and @is_due(riser) { return none }
   (to, size) = (@find(destination), @thing(name).size)
   for other, place in @table {
-    if other == name or other == base or @held.has(other) or @riders(name).has(other) { continue }
+    if other == name or other == base or @lifted.has(other) or @riders(name).has(other) { continue }
 
     // A riser can be slid under a product that stays at that height.
     if @thing(name).kind is :riser and place.z == size.height and not @is_due(other) { continue }

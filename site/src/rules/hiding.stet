@@ -46,16 +46,16 @@ fn overlapping_slices(block: Block, eye: Point, face: Face) -> Span {
   }
 
   Span(0, 1)
-    .keeping(passes(eye.y, face.y, block.front))
+    .keeping(goes_over(eye.y, face.y, block.front))
     .keeping(stays_under(eye.y, face.y, block.back))
-    .keeping(passes(eye.x, face.right, block.left))
+    .keeping(goes_over(eye.x, face.right, block.left))
     .keeping(stays_under(eye.x, face.left, block.right))
-    .keeping(passes(eye.z, face.top, block.bottom))
+    .keeping(goes_over(eye.z, face.top, block.bottom))
     .keeping(stays_under(eye.z, face.bottom, block.top))
 }
 
 // The shares of the way from `start` to `end` that come to more than `limit`.
-fn passes(start: Int, end: Int, limit: Int) -> Condition {
+fn goes_over(start: Int, end: Int, limit: Int) -> Condition {
   Condition { slope: end - start, offset: start - limit }
 }
 

@@ -33,7 +33,7 @@ pub fn moves_between(before: Stage, after: Stage) -> List<Move> {
     if from != to { moves.push(Move { id, from, to }) }
   }
 
-  moves.sort_by(move => working_order(move, after))
+  moves.sort_by(move => Int(phase_of(move, after)))
   moves
 }
 
@@ -57,9 +57,11 @@ fn on_either(before: Stage, after: Stage) -> Set<Id> {
   Set.of(before.pieces.keys() + after.pieces.keys())
 }
 
-// Unless one is in another's way, things come off first, from the top down. Then risers are set,
-// and then the products.
-fn working_order(move: Move, after: Stage) -> Int {
-  piece = after.pieces.get(move.id) else return if move.from?.elevation == 0 { 1 } else { 0 }
-  if piece.item.is_riser() { 2 } else { 3 }
+// Moves are made in this order, unless one is in another's way.
+type Phase = clear_risers | clear_table | set_risers | set_products
+
+fn phase_of(move: Move, after: Stage) -> Phase {
+  piece = after.pieces.get(move.id)
+    else return if move.from?.elevation == 0 { :clear_table } else { :clear_risers }
+  if piece.item.is_riser() { :set_risers } else { :set_products }
 }

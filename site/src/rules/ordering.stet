@@ -4,7 +4,7 @@ import ./marks { mark_under }
 import ./moves { Move }
 import ./stage { Piece, Stage }
 
-// The things in `lifted` are picked up first, and held until their own moves come.
+// The things in `lifted` are picked up first, and stay lifted until their own moves come.
 pub data Routine { lifted: List<Id>, moves: List<Move> }
 
 // The moves keep the order that they're given in, except where one has to wait for another.
@@ -13,14 +13,14 @@ pub fn routine_for(moves: [Move], before: Stage, after: Stage) -> Routine {
   claim can_be_followed(result.lifted, result.moves, before, after)
 
   steps = steps_for(moves, before, after)
-  held = fewest_to_lift(steps, before)
-  ordered = in_order(moves, steps, held)
-  lifted = ordered.map(move => move.id).filter(id => held.has(id))
+  to_lift = fewest_to_lift(steps, before)
+  ordered = in_order(moves, steps, to_lift)
+  lifted = ordered.map(move => move.id).filter(id => to_lift.has(id))
   prove every id: Id { is_listed(id, ordered) == is_listed(id, moves) }
   prove every at, move in ordered {
     can_be_done(move.id, ordered[..at], lifted, ordered, before, after)
   } by {
-    waiting_is_enough(move.id, ordered[..at], lifted, ordered, steps, held, before, after)
+    waiting_is_enough(move.id, ordered[..at], lifted, ordered, steps, to_lift, before, after)
   }
 
   Routine { lifted, moves: ordered }
@@ -93,12 +93,13 @@ fn obstructs(standing: Piece, from: read Piece?, to: read Piece?) -> Bool {
 }
 
 // Starts with everything lifted, and lets go of each thing unless it would then wait for itself.
+// The most awkward things get that chance first.
 fn fewest_to_lift(steps: Map<Id, Step>, before: Stage) -> Set<Id> {
   claim can_all_be_lifted(result, steps, before)
 
   ids = steps.keys().filter(id => steps[id].is_picked_up)
   var lifted = Set.of(ids)
-  for id in ids.sorted_by(id => ease_of_holding(id, steps, before)) {
+  for id in ids.sorted_by(id => Int(burden_of(id, steps, before))) {
     invariant can_all_be_lifted(lifted, steps, before)
 
     // A riser can't be lifted with a product on it that has to leave.
@@ -109,15 +110,20 @@ fn fewest_to_lift(steps: Map<Id, Step>, before: Stage) -> Set<Id> {
   lifted
 }
 
-// Risers come before products, so that one is only held if holding products wouldn't do.
-fn ease_of_holding(id: Id, steps: Map<Id, Step>, before: Stage) -> Int {
-  riser = before.pieces[id]
-  if not riser.item.is_riser() { return 3 }
-  load = before.pieces.filter((_, piece) => riser.carries(piece))
-  if load.is_empty() { return 2 }
+// What the crew might have to lift, from the most awkward to the least. So a riser is only lifted
+// if lifting products wouldn't do.
+type Burden = riser_whose_product_stays | loaded_riser | bare_riser | product
 
-  // The worst is to take one from under a product that has to stay in place.
-  if load.all((product, _) => steps.has(product)) { 1 } else { 0 }
+fn burden_of(id: Id, steps: Map<Id, Step>, before: Stage) -> Burden {
+  thing = before.pieces[id]
+  if not thing.item.is_riser() { return :product }
+  load = before.pieces.filter((_, piece) => thing.carries(piece))
+  if load.is_empty() { return :bare_riser }
+  if load.all((product, _) => steps.has(product)) {
+    :loaded_riser
+  } else {
+    :riser_whose_product_stays
+  }
 }
 
 fn waits_for_itself(id: Id, steps: Map<Id, Step>, lifted: Set<Id>) -> Bool {
@@ -265,16 +271,18 @@ proof fn waiting_is_enough(
   lifted: [Id],
   moves: [Move],
   steps: Map<Id, Step>,
-  held: Set<Id>,
+  to_lift: Set<Id>,
   before: Stage,
   after: Stage,
 ) {
   require every it: Id {
-    steps.has(it) == is_listed(it, moves) and lifted.has(it) == held.has(it)
+    steps.has(it) == is_listed(it, moves) and lifted.has(it) == to_lift.has(it)
   }
 
   require every it, step in steps { is_step_for(step, it, moves, before, after) }
-  require can_all_be_lifted(held, steps, before), steps.has(id), is_ready(steps[id], done, held)
+  require can_all_be_lifted(to_lift, steps, before),
+    steps.has(id),
+    is_ready(steps[id], done, to_lift)
   claim can_be_done(id, done, lifted, moves, before, after)
 
   prove has_a_free_place(id, done, lifted, moves, before, after)

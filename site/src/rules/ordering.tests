@@ -31,6 +31,6 @@ test "of two risers that swap, the bare one is lifted, whatever the other's prod
   expect ids(before, risers_at(400, 100, 400)) == ([0], [1, 0])
 }
 
-test "a product is held if it changes places on a riser that moves" {
+test "a product is lifted if it changes places on a riser that moves" {
   expect ids(risers_at(100, 400, 400), risers_at(100, 600, 650)) == ([2], [1, 2])
 }

@@ -47,22 +47,22 @@ pub fn put(stage: Stage, id: Id, item: Item, spot: Spot) -> Stage? {
 
 // The item is on the table afterward, and nothing else has changed but what it carries.
 spec fn is_only_change(before: Stage, after: Stage, id: Id, item: Item) -> Bool {
-  held = before.pieces.get(id)
+  sliding = before.pieces.get(id)
   after.table == before.table
-    and after.pieces.get(id)?.item == (held?.item else item)
+    and after.pieces.get(id)?.item == (sliding?.item else item)
     and (every other, _ in after.pieces { other == id or before.pieces.has(other) })
     and every other, piece in before.pieces {
       after.pieces.get(other)?.item == piece.item
-        and (other == id or held?.carries(piece) == true or after.pieces.get(other) == piece)
+        and (other == id or sliding?.carries(piece) == true or after.pieces.get(other) == piece)
     }
 }
 
-// What stays behind when a piece is picked up.
+// What stays behind when a piece slides.
 fn obstacles(stage: Stage, id: Id) -> Stage {
-  held = stage.pieces.get(id) else return stage
+  sliding = stage.pieces.get(id) else return stage
   var rest = stage.without(id)
   for other, piece in stage.pieces {
-    if held.carries(piece) { rest = rest.without(other) }
+    if sliding.carries(piece) { rest = rest.without(other) }
   }
 
   rest

@@ -11,7 +11,7 @@ import ./verdict { Verdict, judge, passes }
 
 // The moves lead from `before`, which is the table of the turn at `follows`: the latest earlier one
 // that isn't skipped. If there's none, it's a bare table. A skipped turn has no moves.
-// The things in `lifted` are picked up before any of them, and held until their own moves come.
+// The things in `lifted` are picked up first, and stay lifted until their own moves come.
 // A turn is tight if it passes, but without the plan's room to spare.
 pub data Cue {
   key turn_id: Int,

@@ -107,10 +107,14 @@ pub spec fn have_the_same_fixed_things(a: Stage, b: Stage) -> Bool {
 // Slides a piece to a spot, with whatever stands on it. It's none if there's no room there.
 pub fn Stage.slid(self, id: Id, to: Spot) -> Stage? {
   claim (result is not none) == @can_slide(id, to)
-  claim if result is some(after) and @pieces.get(id) is some(held) {
+  claim if result is some(after) and @pieces.get(id) is some(sliding) {
     every other, piece in @pieces {
       after.pieces.get(other)
-        == if other == id or held.carries(piece) { piece.shifted(held.spot, to) } else { piece }
+        == if other == id or sliding.carries(piece) {
+          piece.shifted(sliding.spot, to)
+        } else {
+          piece
+        }
     }
   }
 
@@ -118,21 +122,22 @@ pub fn Stage.slid(self, id: Id, to: Spot) -> Stage? {
     after.table == @table and every other, _ in after.pieces { @pieces.has(other) }
   }
 
-  held = try @pieces.get(id)
-  if not @table.holds(Piece { ..held, spot: to }) { return none }
+  sliding = try @pieces.get(id)
+  if not @table.holds(Piece { ..sliding, spot: to }) { return none }
   var after = Stage(@table)
   for other, piece in @pieces {
     invariant after.table == @table
     invariant every done, moved in after.pieces {
       not _rest.has(done)
         and @pieces.get(done) is some(was)
-        and moved == if done == id or held.carries(was) { was.shifted(held.spot, to) } else { was }
+        and moved
+          == if done == id or sliding.carries(was) { was.shifted(sliding.spot, to) } else { was }
     }
 
     invariant every done, _ in @pieces { _rest.has(done) or after.pieces.has(done) }
 
-    is_carried = other == id or held.carries(piece)
-    if not after.add(other, if is_carried { piece.shifted(held.spot, to) } else { piece }) {
+    is_carried = other == id or sliding.carries(piece)
+    if not after.add(other, if is_carried { piece.shifted(sliding.spot, to) } else { piece }) {
       return none
     }
   }
@@ -142,11 +147,11 @@ pub fn Stage.slid(self, id: Id, to: Spot) -> Stage? {
 
 // The piece stays on the table, and neither it nor its load runs into anything that stays behind.
 pub spec fn Stage.can_slide(self, id: Id, to: Spot) -> Bool {
-  held = @pieces.get(id) else return false
-  @table.holds(Piece { ..held, spot: to }) and every i, moving in @pieces {
+  sliding = @pieces.get(id) else return false
+  @table.holds(Piece { ..sliding, spot: to }) and every i, moving in @pieces {
     every j, staying in @pieces {
-      if (i == id or held.carries(moving)) and not (j == id or held.carries(staying)) {
-        can_share(moving.shifted(held.spot, to), staying)
+      if (i == id or sliding.carries(moving)) and not (j == id or sliding.carries(staying)) {
+        can_share(moving.shifted(sliding.spot, to), staying)
       }
     }
   }

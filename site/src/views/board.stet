@@ -10,7 +10,7 @@ import ./pieces { Ghosts, Marks, Pieces, piece_under }
 import ./scout { ClearSpots }
 import ./tabletop { Paper, Rulers }
 
-// An item that's held. `marks` has the spots that it's drawn to.
+// An item that's being dragged. `marks` has the spots that it's drawn to.
 data Grip {
   id: Id,
   pointer: Int,
@@ -51,19 +51,22 @@ pub view Board() {
   }
 
   fn drag(event: PointerEvent) {
-    held = @grip else return
+    dragged = @grip else return
 
     // Undo, another turn or another tab has dropped the preview, and so ended the drag.
-    if held.pointer != event.id or not studio.is_previewing { return }
+    if dragged.pointer != event.id or not studio.is_previewing { return }
     (x, y) = on_table(event)
-    (dx, dy) = (x - held.grabbed_at.0, y - held.grabbed_at.1)
-    if not held.has_moved and dx.abs() + dy.abs() < pixels(4.0) { return }
+    (dx, dy) = (x - dragged.grabbed_at.0, y - dragged.grabbed_at.1)
+    if not dragged.has_moved and dx.abs() + dy.abs() < pixels(4.0) { return }
 
-    wish =
-      steering.snapped(Spot { x: held.from.x + dx, y: held.from.y + dy }, held.marks, pixels(9.0))
+    wish = steering.snapped(
+      Spot { x: dragged.from.x + dx, y: dragged.from.y + dy },
+      dragged.marks,
+      pixels(9.0),
+    )
     turn = studio.turn
-    studio.preview(plan => _ = plan.put(turn, held.id, wish))
-    @grip = Grip { ..held, has_moved: true }
+    studio.preview(plan => _ = plan.put(turn, dragged.id, wish))
+    @grip = Grip { ..dragged, has_moved: true }
   }
 
   fn release(event: PointerEvent) {
@@ -78,7 +81,7 @@ pub view Board() {
 
   <svg
     class="board"
-    class.holding={@grip is not none}
+    class.gripping={@grip is not none}
     role="group"
     aria-label="The table from above"
     tabindex="-1"

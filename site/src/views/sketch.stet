@@ -14,14 +14,14 @@ type Gesture =
 
 // `picked` is the position of one of the phone's overlays, and `kind` is what a new one will be.
 pub view Sketch(phone: Int, kind: OverlayKind, edit picked: Int?) {
-  var held: (Int, Gesture)? = none
+  var grip: (Int, Gesture)? = none
   live areas = studio.plan.phones.get(phone)?.overlays.map(it => it.area) else []
   live picked_area = if @picked is some(index) { @areas.get(index) } else { none }
 
   fn begin(event: PointerEvent) {
-    if event.button != 0 or @held is not none { return }
+    if event.button != 0 or @grip is not none { return }
     await finish_typing(event)
-    @held = (event.id, gesture_at(event))
+    @grip = (event.id, gesture_at(event))
     studio.preview(_ => {})
   }
 
@@ -38,7 +38,7 @@ pub view Sketch(phone: Int, kind: OverlayKind, edit picked: Int?) {
   }
 
   fn follow(event: PointerEvent) {
-    (pointer, gesture) = @held else return
+    (pointer, gesture) = @grip else return
     if pointer != event.id or not studio.is_previewing { return }
     at = place_of(event)
     match gesture {
@@ -58,13 +58,13 @@ pub view Sketch(phone: Int, kind: OverlayKind, edit picked: Int?) {
   }
 
   fn finish(event: PointerEvent) {
-    if @held?.0 != event.id { return }
-    @held = none
+    if @grip?.0 != event.id { return }
+    @grip = none
     studio.commit()
   }
 
   fn abandon() {
-    if @held.take() is not none { studio.cancel() }
+    if @grip.take() is not none { studio.cancel() }
   }
 
   <svg
@@ -93,7 +93,7 @@ pub view Sketch(phone: Int, kind: OverlayKind, edit picked: Int?) {
       }
     }
   </svg>
-  if @held is not none { <Interruptions on.interrupt={abandon()}/> }
+  if @grip is not none { <Interruptions on.interrupt={abandon()}/> }
 }
 
 fn place_of(event: PointerEvent) -> Corner {
