@@ -1,5 +1,5 @@
 import test_tabs { css, open_tab }
-import ./helpers { drawn_at, enter }
+import ./helpers { drawn_at, enter, headline }
 
 with test_tabs
 
@@ -57,4 +57,21 @@ test "Undo goes back exactly 200 steps" {
 
   expect tab.is_disabled("Undo")
   expect drawn_at(tab, "Jasmine tea") == (330, 110) and tab.value("Lens") == "30"
+}
+
+test "the example in README.md leads from a covered label to a sheet on which every turn passes" {
+  tab = open_tab("/")
+  expect headline(tab) == "Jasmine tea doesn't pass"
+  tab.click("Move to a clear spot")
+  expect drawn_at(tab, "Jasmine tea") == (320, 260) and headline(tab) == "Jasmine tea passes"
+  tab.click("Turn 3: Wild honey")
+  tab.click("Move to a clear spot")
+  expect headline(tab) == "Wild honey passes"
+
+  tab.click("Run sheet")
+  tab.click("Print")
+  tab.set_printing(true)
+  expect tab.texts(css(".tally")) == ["Every turn passes."]
+  expect tab.texts(css(".tags b")).join("") == "ABCDEFGHI"
+  expect tab.texts(css(`[aria-label="Turn 2"] li`)) == ["Move Jasmine tea from A to G."]
 }
